@@ -1,0 +1,18 @@
+# Notes
+
+## Open questions
+- **What separates messages?** SPEC.md names no delimiter or length field, so a message is taken to
+  be the bytes between two pauses. Its contents are never examined.
+- **What if a pause notice comes too late to place?** The bytes are good, but nothing says where to
+  split them. They are offered as `:merged`, never as `:message`, and the caller may discard them.
+- **How late can a notice be?** The program may collect one as late as it likes. The hardware's own
+  delay in raising one needs a stated limit, or a missing notice would rule nothing out.
+
+## Rules that must always hold
+1. A message confirmed as intact is exactly what was sent, with nothing overwritten during reading.
+2. If a lost lap can't be ruled out, it is reported.
+3. After an overrun, delivery resumes only at a message boundary.
+4. Messages come in the order they were sent, none comes twice, and none goes missing unless a loss
+   is reported in its place.
+5. A program that polls and reads in time gets every message, and no false alarm.
+6. A message that has been rescued survives whatever then happens to the ring.

@@ -1,0 +1,3 @@
+# serialring
+
+A reader for a ring that serial hardware fills without stopping. SPEC.md describes it.
