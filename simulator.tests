@@ -1,0 +1,66 @@
+const timing = Timing { byte_time: 10, pause_time: 20, message_gap: 100 }
+
+test "bytes go around the ring, over whatever was there" {
+  var uart = Simulator(4, timing)
+  uart.send("abcdef")
+  uart.wait(60)
+  expect uart.ring() == "efcd".bytes and uart.bytes_received == 6
+  expect uart.position() == 2
+}
+
+test "a slot changes before the counter does" {
+  var uart = Simulator(4, timing)
+  uart.send("a")
+  uart.wait(9)
+  expect uart.ring()[0] == 'a'
+  expect uart.position() == 0
+}
+
+test "each notice is raised after its delay" {
+  delay = each(0, 7)
+  var uart = Simulator(4, Timing { ..timing, notice_delay: delay })
+  uart.send("abcd")
+  expected = [
+    (20, Notices { halfway: true }),
+    (40, Notices { end: true }),
+    (60, Notices { pause: true }),
+  ]
+
+  for (time, notices) in expected {
+    expect uart.wait_for_notice(1000)
+    expect uart.time == time + delay
+    expect uart.collect_notices() == notices
+  }
+
+  expect uart.is_finished()
+  expect not uart.wait_for_notice(1000)
+}
+
+test "notices that aren't collected merge" {
+  var uart = Simulator(4, timing)
+  for _ in 0..3 { uart.send("abcd") }
+  uart.wait(1000)
+  expect uart.collect_notices() == Notices { halfway: true, end: true, pause: true }
+  expect uart.collect_notices() == Notices {}
+}
+
+test "messages are kept apart, and can be delayed or slowed" {
+  var uart = Simulator(8, timing)
+  uart.send("a")
+  uart.send("bc", delay: 3, slowdown: 5)
+  for count, time in [10, 113, 128] {
+    uart.wait(time - 1 - uart.time)
+    expect uart.bytes_received == count
+    uart.wait(1)
+    expect uart.bytes_received == count + 1
+  }
+}
+
+test "a stall follows the read, and a coarse clock rounds down" {
+  var uart = Simulator(8, Timing { ..timing, clock_tick: 8 })
+  uart.send("abcd")
+  uart.stall_reads([30])
+  expect uart.position() == 0
+  expect uart.position() == 3
+  expect uart.now() == 24
+}
