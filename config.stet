@@ -1,0 +1,34 @@
+// A receiver's settings, and the check that they make sense.
+
+import ./hardware { Nanos, Timing }
+
+pub data Config {
+  timing: Timing,
+
+  // How many messages can wait to be read.
+  max_messages: Size = 32,
+}
+
+pub table ConfigError | explanation: Str {
+  ring_too_small      | "the ring needs at least two bytes"
+  zero_byte_time      | "byte_time can't be 0"
+  pause_too_short     | "pause_time has to be longer than byte_time"
+  gap_too_short       | "message_gap can't be shorter than pause_time"
+  lap_too_long        | "a lap at this byte_time takes too many nanoseconds to count"
+  zero_max_messages   | "max_messages can't be 0"
+}
+
+ConfigError is Shown {
+  fn text(self) -> Text { @explanation }
+}
+
+pub fn Config.check(self, ring_size: Size) fails ConfigError {
+  if ring_size < 2 { fail :ring_too_small }
+  if @timing.byte_time == 0 { fail :zero_byte_time }
+  if @timing.pause_time <= @timing.byte_time { fail :pause_too_short }
+  if @timing.message_gap < @timing.pause_time { fail :gap_too_short }
+  if @max_messages == 0 { fail :zero_max_messages }
+
+  lap_time = ring_size.checked_mul(@timing.byte_time) else fail :lap_too_long
+  if Nanos.of(lap_time) is none { fail :lap_too_long }
+}
