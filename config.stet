@@ -7,6 +7,13 @@ pub data Config {
 
   // How many messages can wait to be read.
   max_messages: Size = 32,
+
+  // The size of the rescue area, in bytes. With 0, nothing is rescued.
+  rescue_size: Size,
+
+  // A message is rescued once this many more bytes would overrun it. Use the most that can arrive
+  // from the start of one poll to the end of the next.
+  rescue_margin: Size,
 }
 
 pub table ConfigError | explanation: Str {

@@ -1,16 +1,27 @@
 const timing = Timing { byte_time: 10, pause_time: 11, message_gap: 11 }
+const least = Config { timing, max_messages: 1, rescue_size: 0, rescue_margin: 0 }
 
 test "the smallest settings that work are accepted, and anything less is refused" {
-  expect Config { timing, max_messages: 1 }.check(2) succeeds
-  expect Config { timing }.check(1) fails :ring_too_small
-  expect Config { timing, max_messages: 0 }.check(2) fails :zero_max_messages
-  expect Config { timing: Timing { ..timing, byte_time: 0 } }.check(2) fails :zero_byte_time
-  expect Config { timing: Timing { ..timing, pause_time: 10 } }.check(2) fails :pause_too_short
-  expect Config { timing: Timing { ..timing, message_gap: 10 } }.check(2) fails :gap_too_short
+  expect least.check(2) succeeds
+  expect least.check(1) fails :ring_too_small
+  expect Config { ..least, max_messages: 0 }.check(2) fails :zero_max_messages
+  expect Config { ..least, timing: Timing { ..timing, byte_time: 0 } }.check(
+    2
+  ) fails :zero_byte_time
+  expect Config { ..least, timing: Timing { ..timing, pause_time: 10 } }.check(
+    2
+  ) fails :pause_too_short
+  expect Config { ..least, timing: Timing { ..timing, message_gap: 10 } }.check(
+    2
+  ) fails :gap_too_short
 }
 
 test "a lap whose time would overflow is refused" {
-  slow = Config { timing: Timing { byte_time: 1 << 50, pause_time: 1 << 51, message_gap: 1 << 51 } }
+  slow = Config {
+    ..least,
+    timing: Timing { byte_time: 1 << 50, pause_time: 1 << 51, message_gap: 1 << 51 },
+  }
+
   expect slow.check(256) succeeds
   expect slow.check(each(257, 1 << 40)) fails :lap_too_long
 }

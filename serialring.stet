@@ -52,16 +52,18 @@ pub fn Receiver.new(edit uart: any Uart, config: Config) -> Receiver fails Confi
     ring_size,
     latest: first,
     framer: Framer(first, config.timing),
-    backlog: Backlog(ring_size, first.position, config.max_messages),
+    backlog: Backlog(ring_size, first.position, config.max_messages, config.rescue_size),
   }
 }
 
 // Whether the receiver knows where the current message began. If it doesn't, it skips bytes.
 pub fn Receiver.is_synchronized(self) -> Bool { @phase is :receiving(_) }
 
-// Catches up with the hardware. This may be called while a message is being read.
+// Catches up with the hardware, and rescues the messages that are in danger. This may be called
+// while a message is being read.
 pub fn Receiver.poll(edit self, edit uart: any Uart) {
   @observe(read_sample(edit uart, @config.timing))
+  @rescue(edit uart)
 }
 
 // Returns the oldest event as of the last poll. The previous message has to be confirmed first.
@@ -93,7 +95,20 @@ pub fn Receiver.confirm(edit self, edit uart: any Uart, take message: Message) -
   Message { span } = take message
   @is_lending = false
   @observe(read_sample(edit uart, @config.timing))
-  if @backlog.release(span) { :intact } else { :overwritten }
+  has_survived = @backlog.release(span)
+  @rescue(edit uart)
+  if has_survived { :intact } else { :overwritten }
+}
+
+fn Receiver.rescue(edit self, edit uart: any Uart) {
+  // Each sample may bring another message, so without a limit this might never end.
+  for _ in 0..@backlog.size() {
+    span = @backlog.begin_rescue(uart.ring(), @config.rescue_margin) else return
+
+    // A copy can be overwritten as it's made, like any other read.
+    @observe(read_sample(edit uart, @config.timing))
+    @backlog.finish_rescue(span)
+  }
 }
 
 fn Receiver.observe(edit self, sample: Sample) {

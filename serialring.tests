@@ -2,7 +2,8 @@ import ./hardware { Nanos, Timing }
 import ./simulator { Simulator }
 
 const timing = Timing { byte_time: 10, pause_time: 20, message_gap: 100 }
-const plain = Config { timing }
+const plain = Config { timing, rescue_size: 0, rescue_margin: 0 }
+const rescuing = Config { timing, rescue_size: 8, rescue_margin: 4 }
 
 // A receiver on a ring of 16 bytes.
 type Rig { uart: Simulator, receiver: Receiver }
@@ -123,4 +124,66 @@ test "a full queue keeps its oldest messages" {
   var rig = Rig(Config { ..plain, max_messages: 2 })
   rig.receive(["a", "b", "c", "d"])
   expect rig.events() == ["a", "b", "max_messages were already waiting"]
+}
+
+test "rescued messages survive any number of laps" {
+  var rig = Rig(rescuing)
+  rig.receive(["one", "other", "four"])
+  rig.receive(["five"])
+  rig.uart.send("x".repeat(100))
+  rig.poll_after(2000)
+  expect rig.events() == ["one", "other", "a lap may have been missed, and the ring was overrun"]
+}
+
+test "a message stays in the ring until it's within the margin" {
+  later_bytes = each(8, 9)
+  var rig = Rig(rescuing)
+  rig.receive(["one", "x".repeat(later_bytes)])
+  expect rig.receiver.backlog.oldest()?.is_rescued == (later_bytes == 9)
+}
+
+test "a message can be rescued while it's being read" {
+  var rig = Rig(rescuing)
+  rig.receive(["held"])
+  events = rig.events_with((edit held) => held.receive(["x".repeat(40)]))
+  expect events == ["held", "the ring was overrun"]
+}
+
+test "a copy that the hardware spoils is never delivered" {
+  var rig = Rig(rescuing)
+  rig.receive(["spoiled"])
+  rig.uart.send("x".repeat(12))
+  rig.uart.wait(120)
+
+  // The poll sees the danger, and is held up before it copies.
+  rig.uart.stall_reads([0, 0, 0, 50])
+  rig.receiver.poll(edit rig.uart)
+  rig.receive([])
+  expect rig.events() == ["the ring was overrun", "x".repeat(12)]
+}
+
+test "a message that's too large to rescue doesn't hold up the next" {
+  var rig = Rig(rescuing)
+  rig.receive(["too large", "small", "fifteen letters"])
+  expect rig.events() == ["the ring was overrun", "small", "fifteen letters"]
+}
+
+test "confirming a rescued message makes room for one that's waiting" {
+  var rig = Rig(Config { ..rescuing, rescue_size: 5, rescue_margin: 16 }), reads = 0
+  rig.receive(["first", "later"])
+  events = rig.events_with((edit held) => {
+    reads += 1
+    if reads == 2 {
+      held.uart.send("x".repeat(40))
+      held.uart.wait(1000)
+    }
+  })
+
+  expect events == ["first", "later", "a lap may have been missed"]
+}
+
+test "a lost message behind a rescued one gives up its place in the queue" {
+  var rig = Rig(Config { ..rescuing, max_messages: 2 })
+  rig.receive(["rescued", "lost", "fifteen letters"])
+  expect rig.events() == ["rescued", "the ring was overrun", "fifteen letters"]
 }

@@ -3,11 +3,12 @@
 import ../clues/framing { Contents }
 import ./loss { Loss }
 import ./queue { Queue }
+import ./rescue { RescueArea }
 import ./view { View, view_of }
 
 // `start` numbers a byte of the stream, and never wraps. Byte n is at n % ring_size in the ring.
 pub data Span { start: Int, size: Size } where start >= 0
-pub data Entry { span: Span, contents: Contents, loss_before: Loss }
+pub data Entry { span: Span, contents: Contents, loss_before: Loss, is_rescued: Bool = false }
 
 pub type Backlog {
   ring_size: Size,
@@ -16,11 +17,25 @@ pub type Backlog {
   pub readonly written: Int,
   entries: Queue<Entry>,
   loss_at_end: Loss = Loss {},
+  rescue_area: RescueArea,
+
+  // The entries before this index have been rescued, or never can be.
+  next_to_rescue: Size = 0,
 } where ring_size > 0
 
-pub fn Backlog.new(ring_size: Size, position: Size, max_messages: Size) -> Backlog {
+pub fn Backlog.new(
+  ring_size: Size,
+  position: Size,
+  max_messages: Size,
+  rescue_size: Size,
+) -> Backlog {
   unused = Entry { span: Span { start: 0, size: 0 }, contents: :one_message, loss_before: Loss {} }
-  Backlog { ring_size, written: position, entries: Queue.new(max_messages, unused) }
+  Backlog {
+    ring_size,
+    written: position,
+    entries: Queue.new(max_messages, unused),
+    rescue_area: RescueArea(rescue_size),
+  }
 }
 
 pub fn Backlog.advance(edit self, bytes: Size) { @written += bytes }
@@ -35,18 +50,26 @@ pub fn Backlog.add_loss(edit self, loss: Loss) { @loss_at_end = @loss_at_end.com
 
 // Adds the bytes from `start` to the newest.
 pub fn Backlog.add_message(edit self, start: Int, contents: Contents) {
-  if @entries.is_full() {
-    if not @is_lost(0) {
-      @add_loss(Loss { queue_full: true })
-      return
-    }
-
-    @drop_lost(0)
+  if @entries.is_full() and not @make_room() {
+    @add_loss(Loss { queue_full: true })
+    return
   }
 
   span = Span { start, size: @written - start }
   loss_before = replace(edit @loss_at_end, Loss {})
   @entries.push(Entry { span, contents, loss_before })
+}
+
+// Drops a lost message, if there is one. Only the oldest that's still in the ring has to be tried.
+fn Backlog.make_room(edit self) -> Bool {
+  for index in 0..@entries.size {
+    if @entries.at(index).is_rescued { continue }
+    if not @is_lost(index) { break }
+    @drop_lost(index)
+    return true
+  }
+
+  false
 }
 
 // Removes and returns the loss that comes before the oldest surviving message, if there is one.
@@ -57,11 +80,24 @@ pub fn Backlog.take_loss(edit self) -> Loss? {
   if loss == Loss {} { none } else { loss }
 }
 
+pub fn Backlog.size(self) -> Size { @entries.size }
+
 pub fn Backlog.oldest(self) -> Entry? {
   if @entries.size > 0 { @entries.at(0) } else { none }
 }
 
+// Finds a message that `oldest` returned, wherever it is now.
 pub fn Backlog.view(self, ring: [u8], span: Span) -> View {
+  if @oldest() is some(entry) and entry.span == span and entry.is_rescued {
+    @rescue_area.view_oldest(span.size)
+  } else {
+    @view_in_ring(ring, span)
+  }
+}
+
+fn Backlog.view_in_ring(self, ring: [u8], span: Span) -> View {
+  from ring
+
   view_of(ring, span.start % @ring_size, span.size)
 }
 
@@ -69,14 +105,50 @@ pub fn Backlog.view(self, ring: [u8], span: Span) -> View {
 // take_loss will report it.
 pub fn Backlog.release(edit self, span: Span) -> Bool {
   if @oldest()?.span != span or @is_lost(0) { return false }
-  _ = @entries.remove(0)
+  if @remove(0).is_rescued { @rescue_area.release_oldest(span.size) }
   true
 }
 
-fn Backlog.is_lost(self, index: Size) -> Bool { @is_overrun(@entries.at(index).span.start) }
+// Copies the oldest message that `margin` more bytes would overrun, if there's room for it.
+pub fn Backlog.begin_rescue(edit self, ring: [u8], margin: Size) -> Span? {
+  while @next_to_rescue < @entries.size {
+    span = @entries.at(@next_to_rescue).span
+    if @headroom(span.start) > margin { break }
+    if @is_overrun(span.start) or span.size > @rescue_area.capacity() {
+      @next_to_rescue += 1
+      continue
+    }
+
+    if span.size > @rescue_area.room() { break }
+    @rescue_area.copy_in(@view_in_ring(ring, span))
+    return span
+  }
+
+  none
+}
+
+// Keeps the copy unless the hardware reached the message first. That's only known once the backlog
+// has been advanced to a sample that was taken after the copy.
+pub fn Backlog.finish_rescue(edit self, span: Span) {
+  if @is_overrun(span.start) { return }
+
+  @rescue_area.keep_copy(span.size)
+  @entries.at(@next_to_rescue).is_rescued = true
+  @next_to_rescue += 1
+}
+
+fn Backlog.remove(edit self, index: Size) -> Entry {
+  if index < @next_to_rescue { @next_to_rescue -= 1 }
+  @entries.remove(index)
+}
+
+fn Backlog.is_lost(self, index: Size) -> Bool {
+  entry = @entries.at(index)
+  not entry.is_rescued and @is_overrun(entry.span.start)
+}
 
 fn Backlog.drop_lost(edit self, index: Size) {
-  entry = @entries.remove(index)
+  entry = @remove(index)
   edit loss = @loss_before(index)
   loss = loss.combined_with(Loss { ..entry.loss_before, overrun: true })
 }

@@ -7,7 +7,7 @@ fn Backlog.receive(edit self, size: Size) -> Span {
 
 test "a message survives until the position reaches its first byte" {
   later_bytes = each(4, 5)
-  var backlog = Backlog(8, 6, 2)
+  var backlog = Backlog(8, 6, 2, 0)
   span = backlog.receive(3)
   expect backlog.view("c.....ab", span).to_list() == "abc".bytes
   backlog.advance(later_bytes)
@@ -17,7 +17,7 @@ test "a message survives until the position reaches its first byte" {
 }
 
 test "a loss is reported once, after the messages that came before it" {
-  var backlog = Backlog(8, 0, 1)
+  var backlog = Backlog(8, 0, 1, 0)
   span = backlog.receive(1)
   _ = backlog.receive(1)
   expect backlog.take_loss() is none
@@ -27,7 +27,7 @@ test "a loss is reported once, after the messages that came before it" {
 }
 
 test "an overrun message gives up its place, and passes on the loss before it" {
-  var backlog = Backlog(8, 0, 1)
+  var backlog = Backlog(8, 0, 1, 0)
   backlog.add_loss(Loss { possible_lap: true })
   overrun = backlog.receive(4)
   newer = backlog.receive(4)

@@ -1,0 +1,58 @@
+// The rescue area. Messages leave it in the order they came, so it's a second ring, and none of its
+// room is lost to gaps.
+
+import ./view { View, view_of }
+
+pub type RescueArea { memory: List<u8>, front: Size = 0, used: Size = 0 }
+  where front <= memory.size and used <= memory.size
+
+pub fn RescueArea.new(capacity: Size) -> RescueArea {
+  RescueArea { memory: List.filled(capacity, u8(0)) }
+}
+
+pub fn RescueArea.capacity(self) -> Size { @memory.size }
+pub fn RescueArea.room(self) -> Size { @memory.size - @used }
+
+// Copies a message into the free room, which stays free unless `keep_copy` is called.
+pub fn RescueArea.copy_in(edit self, message: View) {
+  require message.size() <= @room()
+
+  @write(@used, message.first)
+  @write(@used + message.first.size, message.second)
+}
+
+pub fn RescueArea.keep_copy(edit self, size: Size) {
+  require size <= @room()
+
+  @used += size
+}
+
+pub fn RescueArea.view_oldest(self, size: Size) -> View {
+  require size <= @used
+
+  view_of(@memory, @front, size)
+}
+
+pub fn RescueArea.release_oldest(edit self, size: Size) {
+  require size <= @used
+
+  @front = @offset(size)
+  @used -= size
+}
+
+fn RescueArea.write(edit self, distance: Size, bytes: [u8]) {
+  require distance + bytes.size <= @memory.size
+
+  offset = @offset(distance)
+  first_size = min(bytes.size, @memory.size - offset)
+  @memory[offset..offset + first_size].copy_from(bytes[..first_size])
+  @memory[..bytes.size - first_size].copy_from(bytes[first_size..])
+}
+
+// The index of the byte that's `distance` from the front.
+fn RescueArea.offset(self, distance: Size) -> Size {
+  require distance <= @memory.size
+
+  offset = @front + distance
+  if offset < @memory.size { offset } else { offset - @memory.size }
+}
