@@ -88,6 +88,8 @@ pub fn Backlog.oldest(self) -> Entry? {
 
 // Finds a message that `oldest` returned, wherever it is now.
 pub fn Backlog.view(self, ring: [u8], span: Span) -> View {
+  require ring.size == @ring_size
+
   if @oldest() is some(entry) and entry.span == span and entry.is_rescued {
     @rescue_area.view_oldest(span.size)
   } else {
@@ -111,6 +113,8 @@ pub fn Backlog.release(edit self, span: Span) -> Bool {
 
 // Copies the oldest message that `margin` more bytes would overrun, if there's room for it.
 pub fn Backlog.begin_rescue(edit self, ring: [u8], margin: Size) -> Span? {
+  require ring.size == @ring_size
+
   while @next_to_rescue < @entries.size {
     span = @entries.at(@next_to_rescue).span
     if @headroom(span.start) > margin { break }

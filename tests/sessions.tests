@@ -1,0 +1,236 @@
+// Runs random sessions on the simulator, and judges each event against what was really sent. The
+// judge knows nothing of how the receiver works.
+
+import random
+import serialring { Config, Loss, Message, Receiver }
+import ../hardware { Nanos, Timing }
+import ../simulator { Simulator }
+
+type Session {
+  rng: random.Rng,
+  timing: Timing,
+  ring_size: Size,
+  uart: Simulator,
+  receiver: Receiver,
+
+  // No byte value is used twice, so an overwritten byte can't pass for the right one.
+  sent: List<List<u8>> = [],
+  last_value: u8 = 0,
+
+  // The messages before this one have been delivered or reported lost.
+  expected: Size = 0,
+  is_after_loss: Bool = false,
+  has_unreported_lap: Bool = false,
+  outcomes: Set<Outcome> = Set(),
+}
+
+type Outcome = intact | merged | overwritten | possible_lap | overrun | queue_full | joined_late
+
+fn random_timing(edit rng: random.Rng) -> Timing {
+  pause_time = 11 + rng.below(30)
+  Timing {
+    byte_time: 10,
+    pause_time,
+    message_gap: pause_time + sometimes(edit rng, 150),
+    notice_delay: sometimes(edit rng, 80),
+    clock_tick: sometimes(edit rng, 20),
+  }
+}
+
+fn sometimes(edit rng: random.Rng, most: Int) -> Int {
+  if rng.below(3) == 0 { 0 } else { rng.below(most + 1) }
+}
+
+fn Session.new(take rng: random.Rng, ring_size: Size, config: Config) -> Session {
+  var uart = Simulator(ring_size, config.timing)
+  receiver = Receiver(edit uart, config)
+  Session { rng, timing: config.timing, ring_size, uart, receiver }
+}
+
+fn Session.send(edit self, size: Size) {
+  message = List.filled_by(size, index => u8(@last_value + 1 + index))
+  @last_value += u8(size)
+  slowdown = @rng.below(2) * @rng.below(@timing.pause_time - @timing.byte_time)
+  @uart.send(message, delay: @rng.below(2) * @rng.below(500), slowdown: slowdown)
+  @sent.push(message)
+}
+
+fn Session.send_many(edit self, longest: Size) {
+  while @last_value + longest < 250 { @send(1 + @rng.below(longest)) }
+}
+
+fn Session.wait(edit self, time: Nanos) {
+  before = @uart.bytes_received
+  @uart.set_notice_delay(@timing.notice_delay - sometimes(edit @rng, @timing.notice_delay))
+  @uart.wait(time)
+  if @uart.bytes_received - before >= @ring_size { @has_unreported_lap = true }
+}
+
+// Interrupts one in eight of the receiver's reads.
+fn Session.add_stalls(edit self, longest: Int) {
+  for _ in 0..2000 {
+    @uart.stall_reads([if @rng.below(8) == 0 { @rng.below(longest) } else { 0 }])
+  }
+}
+
+fn Session.poll(edit self) { @receiver.poll(edit @uart) }
+
+// Gives the receiver time to see that the line is silent.
+fn Session.settle(edit self) {
+  @poll()
+  for _ in 0..@timing.pause_time + @timing.notice_delay + 2 * @timing.clock_tick by 5 {
+    @wait(5)
+    @poll()
+  }
+}
+
+// Handles one event, and returns false if there was none.
+fn Session.handle_event(edit self, time_per_byte: Int = 0) -> Bool {
+  event = @receiver.next() else return false
+  match take event {
+    :message(message) => @read_and_judge(message, :intact, time_per_byte)
+    :merged(message) => @read_and_judge(message, :merged, time_per_byte)
+    :lost(loss) => @note_loss(loss)
+  }
+
+  true
+}
+
+fn Session.note_loss(edit self, loss: Loss) {
+  @is_after_loss = true
+  if loss.overrun { @outcomes.add(:overrun) }
+  if loss.queue_full { @outcomes.add(:queue_full) }
+  if loss.joined_late { @outcomes.add(:joined_late) }
+  if loss.possible_lap {
+    @outcomes.add(:possible_lap)
+    @has_unreported_lap = false
+  }
+}
+
+fn Session.read_and_judge(edit self, take message: Message, kind: Outcome, time_per_byte: Int) {
+  var seen = List<u8>()
+  size = @receiver.view(@uart, message).size()
+  for index in 0..size {
+    if time_per_byte > 0 {
+      if @rng.below(4) == 0 { @poll() }
+      @wait(@rng.below(time_per_byte))
+    }
+
+    seen.push(@receiver.view(@uart, message).at(index))
+  }
+
+  match @receiver.confirm(edit @uart, message) {
+    :intact => @judge(seen, kind)
+    :overwritten => @outcomes.add(:overwritten)
+  }
+}
+
+fn Session.judge(edit self, seen: [u8], kind: Outcome) {
+  first = @sent.find_where(sent => sent.first() == seen.first()) else panic("began mid-message")
+  last = @sent.find_where(sent => sent.last() == seen.last()) else panic("ended mid-message")
+  expect seen == @sent[first..last + 1].flat_map(sent => sent)
+  expect first == last or kind == :merged
+  expect first == @expected or (first > @expected and @is_after_loss)
+  @expected = last + 1
+  @is_after_loss = false
+  @outcomes.add(kind)
+}
+
+fn Session.finish(edit self) {
+  @settle()
+  while @handle_event() {}
+  expect @expected == @sent.size or @is_after_loss
+  expect not @has_unreported_lap
+}
+
+fn careless_session(seed: Int) -> Set<Outcome> {
+  var rng = random.new(seed)
+  ring_size = 2 + rng.below(40)
+  config = Config {
+    timing: random_timing(edit rng),
+    max_messages: 1 + rng.below(8),
+    rescue_size: sometimes(edit rng, 30),
+    rescue_margin: rng.below(ring_size + 1),
+  }
+
+  longest_wait = 5 << rng.below(8)
+  polls_per_read = 1 << rng.below(6)
+  time_per_byte = sometimes(edit rng, 60)
+  var session = Session(rng, ring_size, config)
+  session.send_many(1 + session.rng.below(ring_size + 2))
+  session.uart.wait(sometimes(edit session.rng, 100))
+  if session.rng.below(2) == 0 { session.add_stalls(2 * longest_wait) }
+
+  // The receiver starts over on a busy line. It isn't owed the messages that have already begun.
+  session.receiver = Receiver(edit session.uart, config)
+  session.is_after_loss = session.uart.bytes_received > 0
+
+  while not session.uart.is_finished() {
+    session.wait(session.rng.below(if session.rng.below(50) == 0 { 600 } else { longest_wait }))
+    session.poll()
+    if session.rng.below(polls_per_read) == 0 { _ = session.handle_event(time_per_byte) }
+  }
+
+  session.finish()
+  session.outcomes
+}
+
+test "however late the program is, nothing is wrong or silently missing" (seed: Int) {
+  _ = careless_session(seed)
+}
+
+test "careless sessions reach every outcome" {
+  set_time_limit(120s)
+  var outcomes = Set<Outcome>()
+  for seed in 0..1500 { outcomes.add_all(careless_session(seed)) }
+  expect outcomes == Set.of(Outcome.all)
+}
+
+// A timing whose gap is only just long enough for a program that takes `lateness` to see a notice.
+fn timing_that_allows(edit rng: random.Rng, lateness: Int) -> Timing {
+  timing = random_timing(edit rng)
+  needed = timing.pause_time + timing.notice_delay + lateness + 2 * timing.clock_tick
+  Timing { ..timing, message_gap: needed + 1 }
+}
+
+test "a program that polls in time gets every message, however late it reads" (seed: Int) {
+  var rng = random.new(seed)
+  interval = 5 + rng.below(100)
+  margin = interval / 10 + 1
+  longest = 5 + rng.below(20)
+  timing = timing_that_allows(edit rng, interval)
+  reads_promptly = each(true, false)
+  rescue_size = if reads_promptly { 0 } else { 250 }
+  config = Config { timing, max_messages: 250, rescue_size, rescue_margin: margin }
+  var session = Session(rng, longest + margin, config)
+  session.settle()
+  session.send_many(longest)
+  while not session.uart.is_finished() {
+    session.wait(interval)
+    session.poll()
+    while reads_promptly and session.handle_event() {}
+  }
+
+  session.finish()
+  expect session.outcomes.keys() == [:intact]
+}
+
+test "a program that sleeps between notices is safe, and misses nothing if it's prompt" (
+  seed: Int,
+) {
+  var rng = random.new(seed)
+  is_prompt = each(true, false)
+  response_time = rng.below(if is_prompt { 60 } else { 400 })
+  timing = Timing { ..timing_that_allows(edit rng, min(response_time, 60)), response_time }
+  var session = Session(rng, 64, Config { timing, rescue_size: 0, rescue_margin: 0 })
+  session.settle()
+  session.send_many(1 + session.rng.below(63))
+  while session.uart.wait_for_notice(100_000) {
+    session.wait(response_time - sometimes(edit session.rng, response_time))
+    session.poll()
+    while session.handle_event() {}
+  }
+
+  session.finish()
+  expect not is_prompt or session.outcomes.keys() == [:intact]
+}
