@@ -11,19 +11,20 @@ import ./sample { Sample }
 // What lies between a boundary and the one that was found before it.
 pub type Contents = one_message | one_or_more
 
+// The fields are readable so that proved/framing_laws.stet can say what they mean.
 pub type Framer {
   // The newest byte had arrived by this time.
-  last_byte_by: Int,
+  pub readonly last_byte_by: Int,
 
   // If the newest byte ends a message, the next one can't arrive before this time.
-  next_message_from: Int,
+  pub readonly next_message_from: Int,
 
   // A pause notice that's raised up to this time may be about a position that has been passed.
-  doubt_until: Int,
+  pub readonly doubt_until: Int,
 
   // The newest byte ends a message, and that pause's notice has been collected.
-  is_at_boundary: Bool = false,
-  contents: Contents = :one_message,
+  pub readonly is_at_boundary: Bool = false,
+  pub readonly contents: Contents = :one_message,
 }
 
 // Nothing is known about the line before the first sample.
