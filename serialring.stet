@@ -68,6 +68,8 @@ pub fn Receiver.poll(edit self, edit uart: any Uart) {
 
 // Returns the oldest event as of the last poll. The previous message has to be confirmed first.
 pub fn Receiver.next(edit self) -> Event? {
+  claim never allocates
+
   if @is_lending {
     panic("confirm each message before asking for the next event")
   }
@@ -112,6 +114,8 @@ fn Receiver.rescue(edit self, edit uart: any Uart) {
 }
 
 fn Receiver.observe(edit self, sample: Sample) {
+  claim never allocates
+
   advance = advance_between(@latest, sample, @ring_size, @config.timing)
   boundary = @framer.step(@latest, sample, advance, @config.timing)
   @latest = sample

@@ -89,6 +89,7 @@ pub fn Backlog.oldest(self) -> Entry? {
 // Finds a message that `oldest` returned, wherever it is now.
 pub fn Backlog.view(self, ring: [u8], span: Span) -> View {
   require ring.size == @ring_size
+  claim never allocates
 
   if @oldest() is some(entry) and entry.span == span and entry.is_rescued {
     @rescue_area.view_oldest(span.size)
@@ -106,6 +107,12 @@ fn Backlog.view_in_ring(self, ring: [u8], span: Span) -> View {
 // Removes a message that `oldest` returned, if it has survived. Otherwise it returns false, and
 // take_loss will report it.
 pub fn Backlog.release(edit self, span: Span) -> Bool {
+  claim result
+    == ((old self).oldest() is some(entry)
+      and entry.span == span
+      and (entry.is_rescued or old @written - span.start < old @ring_size))
+  claim never allocates
+
   if @oldest()?.span != span or @is_lost(0) { return false }
   if @remove(0).is_rescued { @rescue_area.release_oldest(span.size) }
   true
@@ -114,6 +121,7 @@ pub fn Backlog.release(edit self, span: Span) -> Bool {
 // Copies the oldest message that `margin` more bytes would overrun, if there's room for it.
 pub fn Backlog.begin_rescue(edit self, ring: [u8], margin: Size) -> Span? {
   require ring.size == @ring_size
+  claim never allocates
 
   while @next_to_rescue < @entries.size {
     span = @entries.at(@next_to_rescue).span
@@ -134,6 +142,9 @@ pub fn Backlog.begin_rescue(edit self, ring: [u8], margin: Size) -> Span? {
 // Keeps the copy unless the hardware reached the message first. That's only known once the backlog
 // has been advanced to a sample that was taken after the copy.
 pub fn Backlog.finish_rescue(edit self, span: Span) {
+  claim if old @written - span.start >= old @ring_size { identical(self, old self) }
+  claim never allocates
+
   if @is_overrun(span.start) { return }
 
   @rescue_area.keep_copy(span.size)

@@ -5,6 +5,7 @@ pub data View { first: [u8], second: [u8] }
 
 pub fn view_of(memory: [u8], offset: Size, size: Size) -> View {
   require offset <= memory.size, size <= memory.size
+  claim result.first + result.second == (memory + memory)[offset..offset + size]
 
   first_size = min(size, memory.size - offset)
   View { first: memory[offset..offset + first_size], second: memory[..size - first_size] }
