@@ -7,7 +7,7 @@ pub module
 
 import ./clues/framing { Contents, Framer }
 import ./clues/laps { Advance, advance_between }
-import ./clues/sample { Sample, read_sample }
+import ./clues/sample { Sample, check_clock, read_sample }
 import ./config as configs
 import ./hardware { Uart }
 import ./storage/backlog { Backlog, Span }
@@ -116,6 +116,7 @@ fn Receiver.rescue(edit self, edit uart: any Uart) {
 fn Receiver.observe(edit self, sample: Sample) {
   claim never allocates
 
+  check_clock(@latest.finished - @config.timing.clock_tick, sample.started)
   advance = advance_between(@latest, sample, @ring_size, @config.timing)
   boundary = @framer.step(@latest, sample, advance, @config.timing)
   @latest = sample

@@ -1,4 +1,6 @@
-import ./hardware { Nanos, Timing }
+import sim
+import tasks
+import ./hardware { Instant, Nanos, Notices, Timing, Uart }
 import ./simulator { Simulator }
 
 const timing = Timing { byte_time: 10, pause_time: 20, message_gap: 100 }
@@ -186,4 +188,46 @@ test "a lost message behind a rescued one gives up its place in the queue" {
   var rig = Rig(Config { ..rescuing, max_messages: 2 })
   rig.receive(["rescued", "lost", "fifteen letters"])
   expect rig.events() == ["rescued", "the ring was overrun", "fifteen letters"]
+}
+
+fn ask_while_holding() {
+  var rig = Rig()
+  rig.receive(["a", "b"])
+  _ = rig.events_with((edit held) => { _ = held.events() })
+}
+
+test "only one message can be held at a time" {
+  sim.allow_panics(1)
+  expect tasks.isolated(() => ask_while_holding()) fails tasks.StopReport { .. }
+}
+
+type BrokenUart { clock: List<Instant>, counter: Size = 0, memory: [u8; 4] = [0; 4] }
+
+BrokenUart is Uart {
+  fn ring(self) -> [u8] { @memory }
+  fn position(edit self) -> Size { @counter }
+  fn collect_notices(edit self) -> Notices { Notices {} }
+  fn now(edit self) -> Instant { @clock.remove(0) }
+}
+
+fn poll_once(take uart: BrokenUart) {
+  var receiver = Receiver(edit uart, plain)
+  receiver.poll(edit uart)
+}
+
+test "a clock that goes back, or a position outside the ring, isn't believed" {
+  sim.allow_panics(3)
+  expect poll_once(BrokenUart { clock: [5, 5, 5, 5], counter: 3 }) succeeds
+  expect tasks.isolated(() => poll_once(BrokenUart {
+    clock: [5, 5, 5, 5],
+    counter: 4,
+  })) fails tasks.StopReport { .. }
+
+  expect tasks.isolated(() => poll_once(BrokenUart {
+    clock: [4, 6, 5, 7],
+  })) fails tasks.StopReport { .. }
+
+  expect tasks.isolated(() => poll_once(BrokenUart {
+    clock: [4, 5, 7, 6],
+  })) fails tasks.StopReport { .. }
 }

@@ -12,5 +12,13 @@ pub fn read_sample(edit uart: any Uart, timing: Timing) -> Sample {
   // The notices come first, so that the position includes every byte that they're about.
   notices = uart.collect_notices()
   position = uart.position()
-  Sample { started, notices, position, finished: uart.now() + timing.clock_tick }
+  finished = uart.now()
+  check_clock(started, finished)
+  if position >= uart.ring().size { panic("the UART's position is outside its ring") }
+  Sample { started, notices, position, finished: finished + timing.clock_tick }
+}
+
+// A timer that wrapped would make a long wait look short, and so hide a lap.
+pub fn check_clock(earlier: Int, later: Int) {
+  if later < earlier { panic("the UART's clock went back") }
 }
