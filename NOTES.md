@@ -16,3 +16,13 @@
    is reported in its place.
 5. A program that polls and reads in time gets every message, and no false alarm.
 6. A message that has been rescued survives whatever then happens to the ring.
+
+## Other rules
+- The slot at the position counts as overwritten, so the longest message is one byte shorter than
+  the ring.
+- A lap that can't be ruled out is treated as real, and costs every message that's still in the ring.
+- One loss report covers everything up to the next message. It doesn't say how much is missing.
+- Only complete messages are rescued, oldest first. One that doesn't fit yet makes those behind it
+  wait, and one that's larger than the whole rescue area is passed over.
+- When `max_messages` are waiting, a new message takes the place of an overwritten one. If there's
+  none, the new one is lost.
