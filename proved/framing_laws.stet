@@ -102,9 +102,7 @@ pub fn step(
   claim line.bears_out(framer, after, if result is none { first } else { after.newest + 1 })
 
   proof bytes_take_time(line.arrivals, line.timing, before.newest + 1, after.newest)
-  prove every n in 0..after.newest { line.arrivals[n] <= line.arrivals[after.newest] } by {
-    bytes_take_time(line.arrivals, line.timing, n, after.newest)
-  }
+  prove every n in 0..after.newest { line.arrivals[n] <= line.arrivals[after.newest] }
 
   prove every n in before.newest + 1..after.newest {
     if line.is_last[n] {
