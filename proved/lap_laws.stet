@@ -1,7 +1,8 @@
 // Sets the judgment of laps against what really happened between two samples.
 
-import ../clues/laps { advance_between }
+import ../clues/laps { Advance, advance_between }
 import ../clues/sample { Sample }
+import ../config { Config }
 import ../hardware { Timing }
 import ./line { bytes_take_time, keeps_line_speed }
 
@@ -52,4 +53,49 @@ pub proof fn no_needless_alarm(before: Sample, after: Sample, ring_size: Size, t
   require before.position < ring_size, after.position < ring_size
   require after.finished - before.started < (ring_size - 1) * timing.byte_time
   claim not advance_between(before, after, ring_size, timing).may_have_lapped
+}
+
+// Whether the sample was read between the true times `start` and `end`, by a clock that's up to a
+// tick behind. read_sample adds a tick to `finished`.
+spec fn is_read_between(sample: Sample, start: Int, end: Int, timing: Timing) -> Bool {
+  start - timing.clock_tick <= sample.started and sample.finished <= end + timing.clock_tick
+}
+
+// Settings aren't accepted if a program could be told of a lap however often it polled.
+pub fn polling_often_is_enough(
+  config: Config,
+  ring_size: Size,
+  before: Sample,
+  after: Sample,
+  time: Int,
+) -> Advance {
+  proved require before.position < ring_size, after.position < ring_size
+  proved require is_read_between(before, time, time, config.timing)
+  proved require is_read_between(after, time, time, config.timing)
+  claim if succeeds { not result.may_have_lapped }
+
+  config.check(ring_size)
+  advance_between(before, after, ring_size, config.timing)
+}
+
+// Whether each notice was collected before the position reached the other mark.
+spec fn has_fresh_notices(sample: Sample, ring_size: Int) -> Bool {
+  if sample.position < ring_size / 2 { not sample.notices.halfway } else { not sample.notices.end }
+}
+
+// With accepted settings, a program can sleep for any time between notices. This leaves out a poll
+// during which the clock moves.
+pub fn sleeping_is_no_cause_for_alarm(
+  config: Config,
+  ring_size: Size,
+  before: Sample,
+  after: Sample,
+) -> Advance {
+  proved require before.position < ring_size, after.position < ring_size
+  proved require has_fresh_notices(after, ring_size)
+  proved require after.finished == after.started + config.timing.clock_tick
+  claim if succeeds { not result.may_have_lapped }
+
+  config.check(ring_size)
+  advance_between(before, after, ring_size, config.timing)
 }

@@ -186,9 +186,8 @@ test "careless sessions reach every outcome" {
   expect outcomes == Set.of(Outcome.all)
 }
 
-// A timing whose gap is only just long enough for a program that takes `lateness` to see a notice.
-fn timing_that_allows(edit rng: random.Rng, lateness: Int) -> Timing {
-  timing = random_timing(edit rng)
+// Makes the gap only just long enough for a program that takes `lateness` to see a notice.
+fn with_gap_for(timing: Timing, lateness: Int) -> Timing {
   needed = timing.pause_time + timing.notice_delay + lateness + 2 * timing.clock_tick
   Timing { ..timing, message_gap: needed + 1 }
 }
@@ -198,7 +197,7 @@ test "a program that polls in time gets every message, however late it reads" (s
   interval = 5 + rng.below(100)
   margin = interval / 10 + 1
   longest = 5 + rng.below(20)
-  timing = timing_that_allows(edit rng, interval)
+  timing = with_gap_for(random_timing(edit rng), interval)
   reads_promptly = each(true, false)
   rescue_size = if reads_promptly { 0 } else { 250 }
   config = Config { timing, max_messages: 250, rescue_size, rescue_margin: margin }
@@ -221,7 +220,7 @@ test "a program that sleeps between notices is safe, and misses nothing if it's 
   var rng = random.new(seed)
   is_prompt = each(true, false)
   response_time = rng.below(if is_prompt { 60 } else { 400 })
-  timing = Timing { ..timing_that_allows(edit rng, min(response_time, 60)), response_time }
+  timing = Timing { ..with_gap_for(random_timing(edit rng), min(response_time, 60)), response_time }
   var session = Session(rng, 64, Config { timing, rescue_size: 0, rescue_margin: 0 })
   session.settle()
   session.send_many(1 + session.rng.below(63))
@@ -233,4 +232,49 @@ test "a program that sleeps between notices is safe, and misses nothing if it's 
 
   session.finish()
   expect not is_prompt or session.outcomes.keys() == [:intact]
+}
+
+// The tick and the delay can each be as long as many bytes.
+fn coarse_timing(edit rng: random.Rng) -> Timing {
+  Timing {
+    ..random_timing(edit rng),
+    notice_delay: short_or_long(edit rng),
+    clock_tick: short_or_long(edit rng),
+  }
+}
+
+fn short_or_long(edit rng: random.Rng) -> Int {
+  most = 20 << rng.below(4)
+  sometimes(edit rng, most)
+}
+
+// The smallest ring of at least `least` bytes that a receiver accepts.
+fn accepted_ring(least: Size, config: Config) -> Size {
+  for ring_size in least..1000 {
+    config.check(ring_size) catch _ { continue }
+    return ring_size
+  }
+
+  panic("no ring is accepted")
+}
+
+test "any settings that are accepted work for a program that's quick enough" (seed: Int) {
+  var rng = random.new(seed)
+  sleeps = each(true, false)
+  var timing = with_gap_for(coarse_timing(edit rng), 5)
+  if sleeps { timing.response_time = 0 }
+  config = Config { timing, rescue_size: 0, rescue_margin: 0 }
+  ring_size = accepted_ring(2 + sometimes(edit rng, 10), config)
+  var session = Session(rng, ring_size, config)
+  session.settle()
+  session.send_many(ring_size - 1)
+  while not session.uart.is_finished() {
+    if sleeps { _ = session.uart.wait_for_notice(100_000) }
+    session.wait(if sleeps { 0 } else { 5 })
+    session.poll()
+    while session.handle_event() {}
+  }
+
+  session.finish()
+  expect session.outcomes.keys() == [:intact]
 }
