@@ -7,6 +7,8 @@
   split them. They are offered as `:merged`, never as `:message`, and the caller may discard them.
 - **How late can a notice be?** The program may collect one as late as it likes. The hardware's own
   delay in raising one needs a stated limit, or a missing notice would rule nothing out.
+- **Which prompt program decides what's refused?** Either kind. A notice delay of half a lap gives
+  false alarms to one that sleeps between notices, so it's refused, though a fast timer would cope.
 
 ## Rules that must always hold
 1. A message confirmed as intact is exactly what was sent, with nothing overwritten during reading.

@@ -53,6 +53,13 @@ fn main() {
 For other hardware, implement the four methods of `Uart` in hardware.stet. The demo shows a rescue,
 a lap and an overwrite: `stet build demo/main.stet -o tmp/demo && tmp/demo`.
 
+### The smallest ring
+
+With too small a ring, a coarse clock or a late notice could hide a lap even from a prompt program.
+So `Receiver(…)` fails with `:lap_too_short` unless
+
+    (ring size - 1) * byte_time > 2 * (clock_tick + notice_delay)
+
 ### How often to poll
 
 Polling late can cost messages, but doesn't make a wrong one pass as intact. A wrong `Timing` can,

@@ -23,7 +23,11 @@ pub table ConfigError | explanation: Str {
   gap_too_short       | "message_gap can't be shorter than pause_time"
   lap_too_long        | "a lap at this byte_time takes too many nanoseconds to count"
   zero_max_messages   | "max_messages can't be 0"
+  lap_too_short       | lap_too_short_advice
 }
+
+const lap_too_short_advice = "a lap is too short to rule out: use a larger ring, a finer clock or"
+  + " a slower line, so that (ring size - 1) * byte_time > 2 * (clock_tick + notice_delay)"
 
 ConfigError is Shown {
   fn text(self) -> Text { @explanation }
@@ -38,4 +42,9 @@ pub fn Config.check(self, ring_size: Size) fails ConfigError {
 
   lap_time = ring_size.checked_mul(@timing.byte_time) else fail :lap_too_long
   if Nanos.of(lap_time) is none { fail :lap_too_long }
+
+  // A missing notice says nothing about the last tick and notice_delay, so half a lap has to take
+  // longer than those. A lap has one interval fewer than it has bytes.
+  blind_time = @timing.clock_tick + @timing.notice_delay
+  if @timing.time_for(ring_size) <= 2 * blind_time { fail :lap_too_short }
 }

@@ -26,4 +26,17 @@ test "a lap whose time would overflow is refused" {
   expect slow.check(each(257, 1 << 40)) fails :lap_too_long
 }
 
+test "a lap has to outlast twice the tick and the notice delay" {
+  (clock_tick, notice_delay, smallest) = each((5, 0, 3), (0, 49, 11), (0, 50, 12), (20, 30, 12))
+  coarse = Config { ..least, timing: Timing { ..timing, clock_tick, notice_delay } }
+  expect coarse.check(smallest) succeeds
+  expect coarse.check(smallest - 1) fails :lap_too_short
+}
+
+test "the longest tick and delay are refused without overflowing" {
+  longest = Timing { ..timing, clock_tick: 1 << 58, notice_delay: 1 << 58 }
+  expect Config { ..least, timing: longest }.check(1 << 54) fails :lap_too_short
+}
+
 expect "{ConfigError.zero_byte_time}" == "byte_time can't be 0"
+expect "{ConfigError.lap_too_short}".contains("use a larger ring")

@@ -84,7 +84,7 @@ fn expect_every_message(line: Line, ring_size: Size) {
 
 test "a ring that would give false alarms is refused" {
   (line, ring_size) = each((fast, 64), (fast, 128), (coarse_clock, 128), (late_notices, 9))
-  expect Program(line, ring_size) fails _
+  expect Program(line, ring_size) fails :lap_too_short
 }
 
 test "a ring with room to spare gives every message and no report" {

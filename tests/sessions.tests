@@ -41,6 +41,17 @@ fn sometimes(edit rng: random.Rng, most: Int) -> Int {
   if rng.below(3) == 0 { 0 } else { rng.below(most + 1) }
 }
 
+// The smallest ring of at least `least` bytes that a receiver accepts.
+fn accepted_ring(least: Size, timing: Timing) -> Size {
+  config = Config { timing, rescue_size: 0, rescue_margin: 0 }
+  for ring_size in least..1000 {
+    config.check(ring_size) catch _ { continue }
+    return ring_size
+  }
+
+  panic("no ring is accepted")
+}
+
 fn Session.new(take rng: random.Rng, ring_size: Size, config: Config) -> Session {
   var uart = Simulator(ring_size, config.timing)
   receiver = Receiver(edit uart, config)
@@ -145,9 +156,10 @@ fn Session.finish(edit self) {
 
 fn careless_session(seed: Int) -> Set<Outcome> {
   var rng = random.new(seed)
-  ring_size = 2 + rng.below(40)
+  timing = random_timing(edit rng)
+  ring_size = accepted_ring(2 + rng.below(40), timing)
   config = Config {
-    timing: random_timing(edit rng),
+    timing,
     max_messages: 1 + rng.below(8),
     rescue_size: sometimes(edit rng, 30),
     rescue_margin: rng.below(ring_size + 1),
@@ -201,7 +213,7 @@ test "a program that polls in time gets every message, however late it reads" (s
   reads_promptly = each(true, false)
   rescue_size = if reads_promptly { 0 } else { 250 }
   config = Config { timing, max_messages: 250, rescue_size, rescue_margin: margin }
-  var session = Session(rng, longest + margin, config)
+  var session = Session(rng, accepted_ring(longest + margin, timing), config)
   session.settle()
   session.send_many(longest)
   while not session.uart.is_finished() {
@@ -248,24 +260,13 @@ fn short_or_long(edit rng: random.Rng) -> Int {
   sometimes(edit rng, most)
 }
 
-// The smallest ring of at least `least` bytes that a receiver accepts.
-fn accepted_ring(least: Size, config: Config) -> Size {
-  for ring_size in least..1000 {
-    config.check(ring_size) catch _ { continue }
-    return ring_size
-  }
-
-  panic("no ring is accepted")
-}
-
 test "any settings that are accepted work for a program that's quick enough" (seed: Int) {
   var rng = random.new(seed)
   sleeps = each(true, false)
   var timing = with_gap_for(coarse_timing(edit rng), 5)
   if sleeps { timing.response_time = 0 }
-  config = Config { timing, rescue_size: 0, rescue_margin: 0 }
-  ring_size = accepted_ring(2 + sometimes(edit rng, 10), config)
-  var session = Session(rng, ring_size, config)
+  ring_size = accepted_ring(2 + sometimes(edit rng, 10), timing)
+  var session = Session(rng, ring_size, Config { timing, rescue_size: 0, rescue_margin: 0 })
   session.settle()
   session.send_many(ring_size - 1)
   while not session.uart.is_finished() {
