@@ -9,6 +9,8 @@
   delay in raising one needs a stated limit, or a missing notice would rule nothing out.
 - **Which prompt program decides what's refused?** Either kind. A notice delay of half a lap gives
   false alarms to one that sleeps between notices, so it's refused, though a fast timer would cope.
+  One case is left to README.md's limits: if the clock ticks during a sleeper's poll, half a lap
+  has to outlast two ticks. Requiring that would refuse rings with room to spare on a timer.
 
 ## Rules that must always hold
 1. A message confirmed as intact is exactly what was sent, with nothing overwritten during reading.
@@ -16,7 +18,8 @@
 3. After an overrun, delivery resumes only at a message boundary.
 4. Messages come in the order they were sent, none comes twice, and none goes missing unless a loss
    is reported in its place.
-5. A program that polls and reads in time gets every message, and no false alarm.
+5. A program whose settings are accepted, and that keeps README.md's limits for either way of
+   polling, gets every message and no report of a loss, whatever its clock tick and notice delay.
 6. A message that has been rescued survives whatever then happens to the ring.
 
 ## Other rules

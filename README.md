@@ -63,14 +63,33 @@ So `Receiver(…)` fails with `:lap_too_short` unless
 ### How often to poll
 
 Polling late can cost messages, but doesn't make a wrong one pass as intact. A wrong `Timing` can,
-and so can a broken promise of `response_time`, since the receiver takes those on trust. To get every
-message, do one of these:
+and so can a broken promise of `response_time`, since the receiver takes those on trust.
 
-- Poll more often than `timing.quiet_time()`, less two clock ticks. The ring has to hold the longest
-  message plus the bytes that arrive between two polls.
-- Poll at every notice, and promise in `response_time` to do so within that same time. Poll on a
-  timer too while the receiver isn't synchronized. Half the ring can pass between notices, so use a
-  `rescue_margin` of more than that.
+There are two ways to poll: on a timer, or at every notice. For the second, promise in
+`response_time` how soon a poll collects each notice, and poll on a timer too while the receiver
+isn't synchronized. To get every message and no report of a loss, work out these times:
+
+    wait  = the longest from the start of one timed poll to the start of the next, or response_time
+    work  = the longest that it takes to poll, and then read and confirm every event
+    lag   = wait + work + 2 * clock_tick
+    lap   = (ring size - 1) * byte_time
+    quiet = message_gap - pause_time - notice_delay, which is timing.quiet_time()
+
+Then keep the rule for the smallest ring, and every limit in your column:
+
+| | On a timer | At every notice |
+|-|-|-|
+| To tell messages apart | `lag < quiet` | The same |
+| To rule out a lap | `lap > lag` | `lap > 2 * (lag + notice_delay)` |
+| To hold a message | The ring is larger than the longest | The same |
+| To get the first message | The line is silent until `is_synchronized()` | The same |
+
+On a timer, a new receiver is synchronized within `pause_time + notice_delay + lag` of silence.
+
+For example, at 921,600 baud `byte_time` is 10,637 ns. With a tick of 1 ms and no notice delay, a
+ring of less than 190 bytes is refused. A `wait` of 100 µs and a `work` of 20 µs make a `lag` of
+2.12 ms, so the ring needs 201 bytes on a timer, or 400 at every notice. If a pause is 50 µs,
+messages have to be more than 2.17 ms apart.
 
 ## What's proved
 
@@ -80,6 +99,12 @@ For a line that keeps its `Timing`, and however late the polls are:
   flagged if there was no time for one.
 - Each boundary that's found is the real end of a message, and what's judged to be one message has
   no boundary inside it.
+
+For a prompt program, whatever its tick and notice delay:
+
+- No lap is flagged if it keeps the limit "to rule out a lap" for its way of polling.
+- With any settings that are accepted, none is flagged between two polls at the same instant, even
+  if the clock ticks just then.
 
 And for the storage:
 
@@ -92,13 +117,14 @@ And for the storage:
 The code that joins those parts is tested, and so the rules in NOTES.md as a whole: the order of the
 hardware reads, that a view has the bytes that were sent, that each loss is reported in its place,
 and that a prompt program misses nothing. tests/sessions.tests judges random sessions, with late
-polls, late notices and interruptions between any two reads, against what was really sent. Nothing
-has been run on real hardware.
+polls, late notices and interruptions between any two reads, against what was really sent. It also
+runs both ways of polling right at the limits above. Nothing has been run on real hardware.
 
 test/load.stet runs 30 million messages through the built code. Polling for a message, viewing it
 and confirming it took about 30 ns, or 50 ns with a rescue.
 
 ## What's checked at run time
 
-`Receiver(…)` fails on settings that can't work. It's a panic if the clock goes back, the position
-is outside the ring, or `next` is called before the last message is confirmed.
+`Receiver(…)` fails on settings that can't work. It doesn't know how quick your program is or how
+long its messages are, so the limits in the table are yours to keep. It's a panic if the clock goes
+back, the position is outside the ring, or `next` is called before the last message is confirmed.

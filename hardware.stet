@@ -62,8 +62,8 @@ pub fn byte_time(baud: u32, bits_per_byte: u8 = 10, tolerance_percent: u8 = 2) -
   Int(bits_per_byte) * 1_000_000_000 * 100 / (Int(baud) * (100 + Int(tolerance_percent)))
 }
 
-// How long the line is sure to stay silent once a pause notice is raised. A program that polls more
-// often than this finds the end of every message. If it isn't positive, no rate is sure to.
+// How long the line is sure to stay silent once a pause notice is raised. To find the end of every
+// message, a program has to poll within this time, less two clock ticks. README.md has the limits.
 pub fn Timing.quiet_time(self) -> Int { @message_gap - @pause_time - @notice_delay }
 
 // The shortest time from the arrival of the first of `count` bytes to that of the last.

@@ -99,3 +99,50 @@ pub fn sleeping_is_no_cause_for_alarm(
   config.check(ring_size)
   advance_between(before, after, ring_size, config.timing)
 }
+
+// README.md's limit for a timer. From `start` to `end` is its `wait` plus its `work`.
+pub proof fn no_alarm_on_a_timer(
+  before: Sample,
+  after: Sample,
+  start: Int,
+  end: Int,
+  ring_size: Size,
+  timing: Timing,
+) {
+  require before.position < ring_size, after.position < ring_size
+  require is_read_between(before, start, end, timing), is_read_between(after, start, end, timing)
+  require (ring_size - 1) * timing.byte_time > end - start + 2 * timing.clock_tick
+  claim not advance_between(before, after, ring_size, timing).may_have_lapped
+}
+
+// Whether one of `arrivals`, the last of which took the position to `position`, took it to `mark`.
+spec fn reaches(mark: Int, arrivals: [Int], position: Int, ring_size: Int) -> Bool {
+  (if mark <= position { position - mark } else { position + ring_size - mark }) < arrivals.size
+}
+
+// README.md's limit for a program that polls at every notice, however long ago `before` was. From
+// `start` to `end` is its `wait` plus its `work`, so no notice in `after` was raised before
+// `start`. `arrivals` has the bytes that are recent enough to have caused one.
+pub proof fn no_alarm_at_a_notice(
+  arrivals: [Int],
+  before: Sample,
+  after: Sample,
+  start: Int,
+  end: Int,
+  ring_size: Size,
+  timing: Timing,
+) {
+  require before.position < ring_size, after.position < ring_size
+  require start <= end, is_read_between(after, start, end, timing)
+  require keeps_line_speed(arrivals, timing)
+  require every time in arrivals { start - timing.notice_delay <= time <= end }
+  require not after.notices.end or reaches(0, arrivals, after.position, ring_size)
+  require not after.notices.halfway or reaches(ring_size / 2, arrivals, after.position, ring_size)
+  require (ring_size - 1) * timing.byte_time
+    > 2 * (end - start + 2 * timing.clock_tick + timing.notice_delay)
+  claim not advance_between(before, after, ring_size, timing).may_have_lapped
+
+  bytes_take_time(arrivals, timing, 0, arrivals.size - 1)
+  prove arrivals.size <= ring_size / 2
+  prove has_fresh_notices(after, ring_size)
+}

@@ -93,6 +93,12 @@ test "a ring with room to spare gives every message and no report" {
   expect_every_message(Line { ..fast, timing: Timing { ..fast.timing, clock_tick: 0 } }, 64)
 }
 
+test "the rings in README.md's example" {
+  expect Program(fast, 189) fails :lap_too_short
+  expect Program(fast, 190) succeeds
+  expect_every_message(fast, 201)
+}
+
 test "a real lap is reported once, even with a coarse clock" {
   var program = Program(fast, 256)
   program.uart.send("x".repeat(300))

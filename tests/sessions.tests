@@ -279,3 +279,55 @@ test "any settings that are accepted work for a program that's quick enough" (se
   session.finish()
   expect session.outcomes.keys() == [:intact]
 }
+
+// How quick a program is, in README.md's terms.
+data Pace { sleeps: Bool, wait: Int, work: Int }
+
+// Waits, polls and reads, as slowly as the pace allows or less so.
+fn Session.take_turn(edit self, pace: Pace) {
+  // The work is spread over the poll's four reads of the hardware, and the reading of its events.
+  var delays: [Nanos; 5] = [0; 5]
+  share = sometimes(edit @rng, pace.work)
+  for time in [share, pace.work - share] { delays[@rng.below(5)] += time }
+
+  longest_wait = pace.wait - (if pace.sleeps { delays[0] } else { pace.work })
+  is_notice_waiting = pace.sleeps and @uart.wait_for_notice(0)
+  if not is_notice_waiting {
+    if pace.sleeps and @receiver.is_synchronized() { _ = @uart.wait_for_notice(100_000) }
+    @wait(longest_wait - sometimes(edit @rng, longest_wait))
+  }
+
+  @uart.stall_reads(delays[..4])
+  @poll()
+  @wait(delays[4])
+  while @handle_event() {}
+}
+
+// Each setting is the least that README.md allows.
+fn session_at_the_limits(seed: Int, sleeps: Bool) {
+  var rng = random.new(seed)
+  wait = 5 + short_or_long(edit rng)
+
+  // A sleeper's notice may have to wait for the end of one turn and the start of the next.
+  pace = Pace { sleeps, wait, work: sometimes(edit rng, if sleeps { wait / 2 } else { wait }) }
+  var timing = with_gap_for(coarse_timing(edit rng), wait + pace.work)
+  if sleeps { timing.response_time = wait }
+  lag = wait + pace.work + 2 * timing.clock_tick
+  lap_limit = if sleeps { 2 * (lag + timing.notice_delay) } else { lag }
+  ring_size = accepted_ring(lap_limit / timing.byte_time + 2, timing)
+  config = Config { timing, max_messages: 1, rescue_size: 0, rescue_margin: 0 }
+
+  var session = Session(rng, ring_size, config)
+  while not session.receiver.is_synchronized() { session.take_turn(pace) }
+  expect sleeps or session.uart.time <= timing.pause_time + timing.notice_delay + lag
+
+  session.send_many(ring_size - 1 - sometimes(edit session.rng, ring_size - 2))
+  while not session.uart.is_finished() { session.take_turn(pace) }
+
+  session.finish()
+  expect session.outcomes.keys() == [:intact]
+}
+
+test "a program at the limits in README.md gets every message and no report" (seed: Int) {
+  session_at_the_limits(seed, each(true, false))
+}
