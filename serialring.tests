@@ -151,6 +151,24 @@ test "a message can be rescued while it's being read" {
   expect events == ["held", "the ring was overrun"]
 }
 
+test "a message that ends during a rescue is rescued by the same poll" {
+  var rig = Rig(Config { ..rescuing, rescue_size: 16 })
+  rig.receive(["one"])
+  rig.uart.send("twelve bytes")
+  while rig.uart.bytes_received < 11 { rig.poll_after(10) }
+  rig.uart.wait(40)
+
+  // The pause is noticed while "one" is being copied.
+  rig.uart.stall_reads([0, 0, 0, 20])
+  rig.receiver.poll(edit rig.uart)
+
+  // No more than the margin arrives before the next poll.
+  rig.uart.send("next")
+  rig.poll_after(110)
+  rig.receive([])
+  expect rig.events() == ["one", "twelve bytes", "next"]
+}
+
 test "a copy that the hardware spoils is never delivered" {
   var rig = Rig(rescuing)
   rig.receive(["spoiled"])
