@@ -169,6 +169,20 @@ test "a message that ends during a rescue is rescued by the same poll" {
   expect rig.events() == ["one", "twelve bytes", "next"]
 }
 
+data Turn { size: u8, wait: u8, stalls: [u8; 4] }
+
+test "however a poll is interrupted, it leaves no message in danger" (turns: List<Turn>) {
+  margin = each(4, 12, 16)
+  var rig =
+    Rig(Config { timing, max_messages: each(2, 32), rescue_size: 99, rescue_margin: margin })
+  for turn in turns { rig.uart.send("x".repeat(1 + turn.size % 8)) }
+  for turn in turns {
+    rig.uart.stall_reads(turn.stalls.map(stall => Nanos(stall % 32)))
+    rig.poll_after(turn.wait % 64)
+    expect rig.receiver.backlog.begin_rescue(rig.uart.ring(), margin) is none
+  }
+}
+
 test "a copy that the hardware spoils is never delivered" {
   var rig = Rig(rescuing)
   rig.receive(["spoiled"])

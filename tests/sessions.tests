@@ -281,7 +281,7 @@ test "any settings that are accepted work for a program that's quick enough" (se
 }
 
 // How quick a program is, in README.md's terms.
-data Pace { sleeps: Bool, wait: Int, work: Int }
+data Pace { sleeps: Bool, reads_late: Bool, wait: Int, work: Int }
 
 // Waits, polls and reads, as slowly as the pace allows or less so.
 fn Session.take_turn(edit self, pace: Pace) {
@@ -300,22 +300,29 @@ fn Session.take_turn(edit self, pace: Pace) {
   @uart.stall_reads(delays[..4])
   @poll()
   @wait(delays[4])
-  while @handle_event() {}
+  while (not pace.reads_late or @rng.below(32) == 0) and @handle_event() {}
 }
 
-// Each setting is the least that README.md allows.
-fn session_at_the_limits(seed: Int, sleeps: Bool) {
+// Each setting is the least that README.md allows, except that the ring may have bytes to spare.
+fn session_at_the_limits(seed: Int, sleeps: Bool, reads_late: Bool) {
   var rng = random.new(seed)
   wait = 5 + short_or_long(edit rng)
 
   // A sleeper's notice may have to wait for the end of one turn and the start of the next.
-  pace = Pace { sleeps, wait, work: sometimes(edit rng, if sleeps { wait / 2 } else { wait }) }
-  var timing = with_gap_for(coarse_timing(edit rng), wait + pace.work)
+  work = sometimes(edit rng, if sleeps { wait / 2 } else { wait })
+  pace = Pace { sleeps, reads_late, wait, work }
+  var timing = with_gap_for(coarse_timing(edit rng), wait + work)
   if sleeps { timing.response_time = wait }
-  lag = wait + pace.work + 2 * timing.clock_tick
+  lag = wait + work + 2 * timing.clock_tick
   lap_limit = if sleeps { 2 * (lag + timing.notice_delay) } else { lag }
-  ring_size = accepted_ring(lap_limit / timing.byte_time + 2, timing)
-  config = Config { timing, max_messages: 1, rescue_size: 0, rescue_margin: 0 }
+  ring_size = accepted_ring(lap_limit / timing.byte_time + 2 + sometimes(edit rng, 20), timing)
+  var config = Config { timing, max_messages: 1, rescue_size: 0, rescue_margin: 0 }
+  if reads_late {
+    half_lap = ring_size * timing.byte_time / 2
+    margin_limit = if sleeps { half_lap + lag + timing.notice_delay } else { lag }
+    rescue_margin = margin_limit / timing.byte_time + 1
+    config = Config { timing, max_messages: 250, rescue_size: 250, rescue_margin }
+  }
 
   var session = Session(rng, ring_size, config)
   while not session.receiver.is_synchronized() { session.take_turn(pace) }
@@ -329,5 +336,9 @@ fn session_at_the_limits(seed: Int, sleeps: Bool) {
 }
 
 test "a program at the limits in README.md gets every message and no report" (seed: Int) {
-  session_at_the_limits(seed, each(true, false))
+  session_at_the_limits(seed, each(true, false), each(true, false))
+}
+
+test "a sleeper loses nothing in a rare session where a message ends during a rescue" {
+  session_at_the_limits(59_652, sleeps: true, reads_late: true)
 }
