@@ -91,6 +91,11 @@ ring of less than 190 bytes is refused. A `wait` of 100 µs and a `work` of 20 �
 2.12 ms, so the ring needs 201 bytes on a timer, or 400 at every notice. If a pause is 50 µs,
 messages have to be more than 2.17 ms apart.
 
+To read messages later, use a rescue area. `work` is then just the longest call of `poll` or
+`confirm`. `rescue_size` and `max_messages` have to hold all the messages that aren't confirmed
+yet, and `rescue_margin * byte_time` has to be more than `lag` on a timer, or more than
+`ring size * byte_time / 2 + lag + notice_delay` at every notice.
+
 ## What's proved
 
 For a line that keeps its `Timing`, and however late the polls are:

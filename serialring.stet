@@ -103,8 +103,9 @@ pub fn Receiver.confirm(edit self, edit uart: any Uart, take message: Message) -
 }
 
 fn Receiver.rescue(edit self, edit uart: any Uart) {
-  // Each sample may bring another message, so without a limit this might never end.
-  for _ in 0..@backlog.size() {
+  // Each sample may bring another message that's in danger, so without a limit this might never
+  // end. There's a try for each one that's waiting, and for as many new ones as could be kept.
+  for _ in 0..@backlog.size() + @config.max_messages {
     span = @backlog.begin_rescue(uart.ring(), @config.rescue_margin) else return
 
     // A copy can be overwritten as it's made, like any other read.

@@ -171,7 +171,7 @@ test "a message that ends during a rescue is rescued by the same poll" {
 
 data Turn { size: u8, wait: u8, stalls: [u8; 4] }
 
-test "however a poll is interrupted, it leaves no message in danger" (turns: List<Turn>) {
+fn expect_none_left_in_danger(turns: [Turn]) {
   margin = each(4, 12, 16)
   var rig =
     Rig(Config { timing, max_messages: each(2, 32), rescue_size: 99, rescue_margin: margin })
@@ -181,6 +181,19 @@ test "however a poll is interrupted, it leaves no message in danger" (turns: Lis
     rig.poll_after(turn.wait % 64)
     expect rig.receiver.backlog.begin_rescue(rig.uart.ring(), margin) is none
   }
+}
+
+test "a poll that's held up before it copies leaves no message in danger" (turns: List<Turn>) {
+  expect_none_left_in_danger(turns)
+}
+
+test "a spoiled copy doesn't cost a later message its rescue" {
+  expect_none_left_in_danger([
+    Turn { size: 1, wait: 19, stalls: [21, 21, 21, 21] },
+    Turn { size: 0, wait: 52, stalls: [11, 13, 29, 5] },
+    Turn { size: 6, wait: 61, stalls: [27, 27, 27, 27] },
+    Turn { size: 5, wait: 7, stalls: [7, 2, 28, 24] },
+  ])
 }
 
 test "a copy that the hardware spoils is never delivered" {
