@@ -5,12 +5,12 @@ import random
 import serialring { Config, Loss, Message, Receiver }
 import ../hardware { Nanos, Timing }
 import ../simulator { Simulator }
+import ./probe { Probe }
 
 type Session {
   rng: random.Rng,
   timing: Timing,
-  ring_size: Size,
-  uart: Simulator,
+  probe: Probe,
   receiver: Receiver,
 
   // No byte value is used twice, so an overwritten byte can't pass for the right one.
@@ -20,7 +20,6 @@ type Session {
   // The messages before this one have been delivered or reported lost.
   expected: Size = 0,
   is_after_loss: Bool = false,
-  has_unreported_lap: Bool = false,
   outcomes: Set<Outcome> = Set(),
 }
 
@@ -53,17 +52,27 @@ fn accepted_ring(least: Size, timing: Timing) -> Size {
 }
 
 fn Session.new(take rng: random.Rng, ring_size: Size, config: Config) -> Session {
-  var uart = Simulator(ring_size, config.timing)
-  receiver = Receiver(edit uart, config)
-  Session { rng, timing: config.timing, ring_size, uart, receiver }
+  var probe = Probe { uart: Simulator(ring_size, config.timing) }
+  receiver = Receiver(edit probe, config)
+  Session { rng, timing: config.timing, probe, receiver }
+}
+
+fn Session.new_message(edit self, size: Size) -> List<u8> {
+  message = List.filled_by(size, index => u8(@last_value + 1 + index))
+  @last_value += u8(size)
+  @sent.push(message)
+  message
+}
+
+fn Session.send_at_full_speed(edit self, size: Size) {
+  message = @new_message(size)
+  @probe.uart.send(message)
 }
 
 fn Session.send(edit self, size: Size) {
-  message = List.filled_by(size, index => u8(@last_value + 1 + index))
-  @last_value += u8(size)
+  message = @new_message(size)
   slowdown = @rng.below(2) * @rng.below(@timing.pause_time - @timing.byte_time)
-  @uart.send(message, delay: @rng.below(2) * @rng.below(500), slowdown: slowdown)
-  @sent.push(message)
+  @probe.uart.send(message, delay: @rng.below(2) * @rng.below(500), slowdown: slowdown)
 }
 
 fn Session.send_many(edit self, longest: Size) {
@@ -71,20 +80,18 @@ fn Session.send_many(edit self, longest: Size) {
 }
 
 fn Session.wait(edit self, time: Nanos) {
-  before = @uart.bytes_received
-  @uart.set_notice_delay(@timing.notice_delay - sometimes(edit @rng, @timing.notice_delay))
-  @uart.wait(time)
-  if @uart.bytes_received - before >= @ring_size { @has_unreported_lap = true }
+  @probe.uart.set_notice_delay(@timing.notice_delay - sometimes(edit @rng, @timing.notice_delay))
+  @probe.uart.wait(time)
 }
 
 // Interrupts one in eight of the receiver's reads.
 fn Session.add_stalls(edit self, longest: Int) {
   for _ in 0..2000 {
-    @uart.stall_reads([if @rng.below(8) == 0 { @rng.below(longest) } else { 0 }])
+    @probe.uart.stall_reads([if @rng.below(8) == 0 { @rng.below(longest) } else { 0 }])
   }
 }
 
-fn Session.poll(edit self) { @receiver.poll(edit @uart) }
+fn Session.poll(edit self) { @receiver.poll(edit @probe) }
 
 // Gives the receiver time to see that the line is silent.
 fn Session.settle(edit self) {
@@ -97,7 +104,11 @@ fn Session.settle(edit self) {
 
 // Handles one event, and returns false if there was none.
 fn Session.handle_event(edit self, time_per_byte: Int = 0) -> Bool {
-  event = @receiver.next() else return false
+  event = @receiver.next() else {
+    expect @probe.laps.all(lap => lap.is_reported)
+    return false
+  }
+
   match take event {
     :message(message) => @read_and_judge(message, :intact, time_per_byte)
     :merged(message) => @read_and_judge(message, :merged, time_per_byte)
@@ -114,23 +125,23 @@ fn Session.note_loss(edit self, loss: Loss) {
   if loss.joined_late { @outcomes.add(:joined_late) }
   if loss.possible_lap {
     @outcomes.add(:possible_lap)
-    @has_unreported_lap = false
+    for edit lap in @probe.laps { lap.is_reported = true }
   }
 }
 
 fn Session.read_and_judge(edit self, take message: Message, kind: Outcome, time_per_byte: Int) {
   var seen = List<u8>()
-  size = @receiver.view(@uart, message).size()
+  size = @receiver.view(@probe, message).size()
   for index in 0..size {
     if time_per_byte > 0 {
       if @rng.below(4) == 0 { @poll() }
       @wait(@rng.below(time_per_byte))
     }
 
-    seen.push(@receiver.view(@uart, message).at(index))
+    seen.push(@receiver.view(@probe, message).at(index))
   }
 
-  match @receiver.confirm(edit @uart, message) {
+  match @receiver.confirm(edit @probe, message) {
     :intact => @judge(seen, kind)
     :overwritten => @outcomes.add(:overwritten)
   }
@@ -145,13 +156,21 @@ fn Session.judge(edit self, seen: [u8], kind: Outcome) {
   @expected = last + 1
   @is_after_loss = false
   @outcomes.add(kind)
+  @judge_laps(@sent[..@expected].sum(sent => sent.size))
+}
+
+// A message that ends just before byte `end` has been delivered. The laps before it must have been
+// reported, and no report so far counts for those after it.
+fn Session.judge_laps(edit self, end: Int) {
+  expect @probe.laps.all(lap => lap.start >= end or lap.is_reported)
+  @probe.laps.retain(lap => lap.start >= end)
+  for edit lap in @probe.laps { lap.is_reported = false }
 }
 
 fn Session.finish(edit self) {
   @settle()
   while @handle_event() {}
   expect @expected == @sent.size or @is_after_loss
-  expect not @has_unreported_lap
 }
 
 fn careless_session(seed: Int) -> Set<Outcome> {
@@ -170,14 +189,15 @@ fn careless_session(seed: Int) -> Set<Outcome> {
   time_per_byte = sometimes(edit rng, 60)
   var session = Session(rng, ring_size, config)
   session.send_many(1 + session.rng.below(ring_size + 2))
-  session.uart.wait(sometimes(edit session.rng, 100))
+  session.probe.uart.wait(sometimes(edit session.rng, 100))
   if session.rng.below(2) == 0 { session.add_stalls(2 * longest_wait) }
 
   // The receiver starts over on a busy line. It isn't owed the messages that have already begun.
-  session.receiver = Receiver(edit session.uart, config)
-  session.is_after_loss = session.uart.bytes_received > 0
+  session.probe.counted = none
+  session.receiver = Receiver(edit session.probe, config)
+  session.is_after_loss = session.probe.uart.bytes_received > 0
 
-  while not session.uart.is_finished() {
+  while not session.probe.uart.is_finished() {
     session.wait(session.rng.below(if session.rng.below(50) == 0 { 600 } else { longest_wait }))
     session.poll()
     if session.rng.below(polls_per_read) == 0 { _ = session.handle_event(time_per_byte) }
@@ -198,6 +218,50 @@ test "careless sessions reach every outcome" {
   expect outcomes == Set.of(Outcome.all)
 }
 
+type Absence = one_wait | short_waits | stalled_read
+
+// Keeps the program away for long enough that a busy line is sure to go a lap.
+fn Session.be_absent(edit self, absence: Absence) {
+  steps = @probe.ring().size + @rng.below(3)
+  match absence {
+    :one_wait => @wait(steps * @timing.byte_time)
+    :short_waits => for _ in 0..steps { @wait(@timing.byte_time) }
+    :stalled_read => {
+      // This may be any read of the next poll, or of a rescue or a confirm that follows it.
+      @probe.uart.stall_reads(List.filled(@rng.below(12), Nanos(0)))
+      @probe.uart.stall_reads([steps * @timing.byte_time])
+    }
+  }
+}
+
+test "a lap is reported in its place, wherever the program spent the time" (seed: Int) {
+  var rng = random.new(seed)
+  absence = each(Absence.all)
+  timing = with_gap_for(random_timing(edit rng), 5)
+  ring_size = accepted_ring(8 + rng.below(24), timing)
+  config = Config { timing, rescue_size: sometimes(edit rng, 30), rescue_margin: ring_size / 2 }
+  var session = Session(rng, ring_size, config)
+  session.settle()
+  for size in [3, 4, 80, 5] { session.send_at_full_speed(size) }
+
+  // It leaves during the long message, with the first two still unread.
+  leaves_at = 8 + session.rng.below(ring_size)
+  while session.probe.uart.bytes_received < leaves_at {
+    session.wait(5)
+    session.poll()
+  }
+
+  session.be_absent(absence)
+  while not session.probe.uart.is_finished() {
+    session.poll()
+    _ = session.handle_event()
+    session.wait(5)
+  }
+
+  session.finish()
+  expect session.outcomes.has(:possible_lap) and session.expected == 4
+}
+
 // Makes the gap only just long enough for a program that takes `lateness` to see a notice.
 fn with_gap_for(timing: Timing, lateness: Int) -> Timing {
   needed = timing.pause_time + timing.notice_delay + lateness + 2 * timing.clock_tick
@@ -216,7 +280,7 @@ test "a program that polls in time gets every message, however late it reads" (s
   var session = Session(rng, accepted_ring(longest + margin, timing), config)
   session.settle()
   session.send_many(longest)
-  while not session.uart.is_finished() {
+  while not session.probe.uart.is_finished() {
     session.wait(interval)
     session.poll()
     while reads_promptly and session.handle_event() {}
@@ -236,7 +300,7 @@ test "a program that sleeps between notices is safe, and misses nothing if it's 
   var session = Session(rng, 64, Config { timing, rescue_size: 0, rescue_margin: 0 })
   session.settle()
   session.send_many(1 + session.rng.below(63))
-  while session.uart.wait_for_notice(100_000) {
+  while session.probe.uart.wait_for_notice(100_000) {
     session.wait(response_time - sometimes(edit session.rng, response_time))
     session.poll()
     while session.handle_event() {}
@@ -269,8 +333,8 @@ test "any settings that are accepted work for a program that's quick enough" (se
   var session = Session(rng, ring_size, Config { timing, rescue_size: 0, rescue_margin: 0 })
   session.settle()
   session.send_many(ring_size - 1)
-  while not session.uart.is_finished() {
-    if sleeps { _ = session.uart.wait_for_notice(100_000) }
+  while not session.probe.uart.is_finished() {
+    if sleeps { _ = session.probe.uart.wait_for_notice(100_000) }
     session.wait(if sleeps { 0 } else { 5 })
     session.poll()
     while session.handle_event() {}
@@ -291,13 +355,13 @@ fn Session.take_turn(edit self, pace: Pace) {
   for time in [share, pace.work - share] { delays[@rng.below(5)] += time }
 
   longest_wait = pace.wait - (if pace.sleeps { delays[0] } else { pace.work })
-  is_notice_waiting = pace.sleeps and @uart.wait_for_notice(0)
+  is_notice_waiting = pace.sleeps and @probe.uart.wait_for_notice(0)
   if not is_notice_waiting {
-    if pace.sleeps and @receiver.is_synchronized() { _ = @uart.wait_for_notice(100_000) }
+    if pace.sleeps and @receiver.is_synchronized() { _ = @probe.uart.wait_for_notice(100_000) }
     @wait(longest_wait - sometimes(edit @rng, longest_wait))
   }
 
-  @uart.stall_reads(delays[..4])
+  @probe.uart.stall_reads(delays[..4])
   @poll()
   @wait(delays[4])
   while (not pace.reads_late or @rng.below(32) == 0) and @handle_event() {}
@@ -326,10 +390,10 @@ fn session_at_the_limits(seed: Int, sleeps: Bool, reads_late: Bool) {
 
   var session = Session(rng, ring_size, config)
   while not session.receiver.is_synchronized() { session.take_turn(pace) }
-  expect sleeps or session.uart.time <= timing.pause_time + timing.notice_delay + lag
+  expect sleeps or session.probe.uart.time <= timing.pause_time + timing.notice_delay + lag
 
   session.send_many(ring_size - 1 - sometimes(edit session.rng, ring_size - 2))
-  while not session.uart.is_finished() { session.take_turn(pace) }
+  while not session.probe.uart.is_finished() { session.take_turn(pace) }
 
   session.finish()
   expect session.outcomes.keys() == [:intact]

@@ -1,0 +1,25 @@
+// Stands between the receiver and the simulator, and notes each lap that really passes from one
+// read of the position to the next, however the time in between was spent.
+
+import ../hardware { Instant, Notices, Uart }
+import ../simulator { Simulator }
+
+// `start` is the number of the lap's first byte.
+pub data Lap { start: Size, is_reported: Bool = false }
+
+pub data Probe { uart: Simulator, counted: Size? = none, laps: List<Lap> = [] }
+
+pub Probe is Uart {
+  fn ring(self) -> [u8] { @uart.ring() }
+  fn collect_notices(edit self) -> Notices { @uart.collect_notices() }
+  fn now(edit self) -> Instant { @uart.now() }
+
+  fn position(edit self) -> Size {
+    if @counted is some(start) and @uart.bytes_received - start >= @uart.ring().size {
+      @laps.push(Lap { start })
+    }
+
+    @counted = @uart.bytes_received
+    @uart.position()
+  }
+}
