@@ -67,4 +67,4 @@ pub fn byte_time(baud: u32, bits_per_byte: u8 = 10, tolerance_percent: u8 = 2) -
 pub fn Timing.quiet_time(self) -> Int { @message_gap - @pause_time - @notice_delay }
 
 // The shortest time from the arrival of the first of `count` bytes to that of the last.
-internal fn Timing.time_for(self, count: Int) -> Int { (count - 1) * @byte_time }
+internal fn Timing.time_for(self, count: Int) -> i128 { (i128(count) - 1) * @byte_time }

@@ -2,6 +2,9 @@
 
 pub module
 
+must only panic explicitly
+must terminate
+
 import ./hardware { Instant, Nanos, Notices, Timing, Uart }
 
 type Arrival { time: Instant, byte: u8 }
@@ -20,7 +23,7 @@ pub type Simulator {
   due: List<DueNotice> = [],
   raised: Notices = Notices {},
   stalls: Deque<Nanos> = Deque(),
-}
+} where memory.size >= 2
 
 pub fn Simulator.new(ring_size: Size, timing: Timing) -> Simulator {
   require ring_size >= 2, 0 < timing.byte_time < timing.pause_time <= timing.message_gap
@@ -36,9 +39,9 @@ pub fn Simulator.send(edit self, message: [u8], delay: Nanos = 0, slowdown: Nano
 
   start = max(@time + @timing.byte_time, @next_message_at) + delay
   for index, byte in message {
-    time = start + index * spacing
+    time = instant(start + i128(index) * spacing)
     @arrivals.push_back(Arrival { time, byte })
-    @next_message_at = time + @timing.message_gap
+    @next_message_at = instant(time + @timing.message_gap)
   }
 }
 
@@ -53,16 +56,23 @@ pub fn Simulator.stall_reads(edit self, stalls: [Nanos]) {
 
 pub fn Simulator.wait(edit self, duration: Nanos) {
   until = @time + duration
-  while @next_event_time() is some(time) and time <= until { @move_to(time) }
-  @move_to(until)
+  while @next_event_time() is some(time) and time <= until {
+    decreases @work_left()
+
+    @move_to(time)
+  }
+
+  @move_to(instant(until))
 }
 
 // Waits until a notice is raised. Returns false if there was none within the limit.
 pub fn Simulator.wait_for_notice(edit self, limit: Nanos) -> Bool {
   until = @time + limit
   while @raised == Notices {} {
+    decreases @work_left() + (if @time == until { 0 } else { 1 })
+
     if @time == until { return false }
-    @move_to(min(@next_event_time() else until, until))
+    @move_to(instant(min(@next_event_time() else until, until)))
   }
 
   true
@@ -71,7 +81,18 @@ pub fn Simulator.wait_for_notice(edit self, limit: Nanos) -> Bool {
 // Whether all that was sent has arrived, and all its notices have been raised.
 pub fn Simulator.is_finished(self) -> Bool { @next_event_time() is none }
 
+// Each event counts for more than all those that it can cause.
+spec fn Simulator.work_left(self) -> Int {
+  5 * @arrivals.size + (if @pause_at is none { 0 } else { 2 }) + @due.size
+}
+
+spec fn Simulator.has_event_at(self, time: Instant) -> Bool {
+  @pause_at == time or @arrivals.first()?.time == time or @due.any(notice => notice.time == time)
+}
+
 fn Simulator.next_event_time(self) -> Instant? {
+  claim if result is some(time) { @has_event_at(time) }
+
   var next = @pause_at
   if @arrivals.first() is some(arrival) { next = earlier(next, arrival.time) }
   for notice in @due { next = earlier(next, notice.time) }
@@ -80,8 +101,15 @@ fn Simulator.next_event_time(self) -> Instant? {
 
 fn earlier(known: Instant?, time: Instant) -> Instant { min(known else time, time) }
 
+fn instant(time: i128) -> Instant {
+  Instant.of(time) else panic("the simulated clock has run past 146 years")
+}
+
 // Carries out the events at `time`. There mustn't be any before it.
 fn Simulator.move_to(edit self, time: Instant) {
+  claim @time == time, @work_left() <= (old self).work_left()
+  claim if (old self).has_event_at(time) { @work_left() < (old self).work_left() }
+
   @time = time
   if @pause_at == time {
     @pause_at = none
@@ -110,7 +138,7 @@ fn Simulator.receive(edit self) {
 
   _ = @arrivals.pop_front()
   @bytes_received += 1
-  @pause_at = time + @timing.pause_time
+  @pause_at = instant(time + @timing.pause_time)
   if @counter() == @memory.size / 2 { @schedule(:halfway) }
   if @counter() == 0 { @schedule(:end) }
 }
@@ -118,7 +146,7 @@ fn Simulator.receive(edit self) {
 fn Simulator.counter(self) -> Size { @bytes_received % @memory.size }
 
 fn Simulator.schedule(edit self, kind: NoticeKind) {
-  @due.push(DueNotice { time: @time + @notice_delay, kind })
+  @due.push(DueNotice { time: instant(@time + @notice_delay), kind })
 }
 
 fn Simulator.stall(edit self) {

@@ -1,3 +1,6 @@
+import sim
+import tasks
+
 const timing = Timing { byte_time: 10, pause_time: 20, message_gap: 100 }
 
 test "bytes go around the ring, over whatever was there" {
@@ -63,4 +66,16 @@ test "a stall follows the read, and a coarse clock rounds down" {
   expect uart.position() == 0
   expect uart.position() == 3
   expect uart.now() == 24
+}
+
+fn time_after_longest_waits(count: Size) -> Instant {
+  var uart = Simulator(4, timing)
+  for _ in 0..count { uart.wait(1 << 58) }
+  uart.time
+}
+
+test "the clock runs to the last instant, and no further" {
+  sim.allow_panics(1)
+  expect time_after_longest_waits(16) == 1 << 62
+  expect tasks.isolated(() => time_after_longest_waits(17)) fails tasks.StopReport { .. }
 }

@@ -4,9 +4,11 @@
 // begun, and it may stand for several pauses. So a position only counts as a boundary if the notice
 // can't be about an earlier one, or if the line is seen to stay silent there.
 
+must only panic explicitly
+
 import ../hardware { Timing }
 import ./laps { Advance }
-import ./sample { Sample }
+import ./sample { LatestTime, Sample }
 
 // What lies between a boundary and the one that was found before it.
 pub type Contents = one_message | one_or_more
@@ -14,10 +16,10 @@ pub type Contents = one_message | one_or_more
 // The fields are readable so that proved/framing_laws.stet can say what they mean.
 pub type Framer {
   // The newest byte had arrived by this time.
-  pub readonly last_byte_by: Int,
+  pub readonly last_byte_by: LatestTime,
 
   // If the newest byte ends a message, the next one can't arrive before this time.
-  pub readonly next_message_from: Int,
+  pub readonly next_message_from: i128,
 
   // A pause notice that's raised up to this time may be about a position that has been passed.
   pub readonly doubt_until: Int,
@@ -86,7 +88,7 @@ fn Framer.may_have_passed_pause(
   gap_among = advance.bytes >= 2
     and before.started + timing.message_gap + timing.time_for(advance.bytes - 1) <= after.finished
   gap_before =
-    not @is_at_boundary and @next_message_from + timing.time_for(advance.bytes) <= after.finished
+    not @is_at_boundary and @next_message_from <= after.finished - timing.time_for(advance.bytes)
   gap_among or gap_before
 }
 

@@ -34,6 +34,14 @@ test "a notice that may still be on its way rules nothing out" {
   expect judge(6, 9, 1000, Notices { halfway: true }, 90) == (3, true)
 }
 
+test "the largest ring and the slowest line can be judged at the end of the clock" {
+  slow = Timing { ..timing, byte_time: 1 << 58 }
+  before = Sample { started: 0, notices: both, position: 1, finished: 0 }
+  after = Sample { started: 1 << 62, notices: both, position: 0, finished: (1 << 62) + (1 << 58) }
+  expect not advance_between(before, after, 1 << 56, slow).may_have_lapped
+  expect advance_between(before, after, 2, slow).may_have_lapped
+}
+
 type RingSize = Int where 2 <= it <= 12
 data Wait { time: u8, notice_delay: u8, stalls: [u8; 4] }
 

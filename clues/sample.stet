@@ -1,10 +1,15 @@
 // One look at the hardware.
 
-import ../hardware { Notices, Timing, Uart }
+must only panic explicitly
+
+import ../hardware { Instant, Notices, Timing, Uart }
+
+// A reading of the clock, plus the tick that it may be behind by.
+pub type LatestTime = Int where 0 <= it <= (1 << 62) + (1 << 58)
 
 // The program can be interrupted between any two reads, so a sample has no single time. Its notices
 // and then its position were read at some point from `started` to `finished`.
-pub data Sample { started: Int, notices: Notices, position: Size, finished: Int }
+pub data Sample { started: Instant, notices: Notices, position: Size, finished: LatestTime }
 
 pub fn read_sample(edit uart: any Uart, timing: Timing) -> Sample {
   started = uart.now()

@@ -39,14 +39,19 @@ pub proof fn no_lap_goes_unreported(
   claim advance_between(before, after, ring_size, timing).may_have_lapped
     or advance_between(before, after, ring_size, timing).bytes == arrivals.size
 
+  bytes = advance_between(before, after, ring_size, timing).bytes
+  with_lap = bytes + ring_size
+  prove arrivals.size == bytes or arrivals.size >= with_lap
+  if arrivals.size == bytes { return }
+
   half = ring_size / 2
   at_end = ring_size - before.position - 1
   at_half = if before.position < half { half - before.position - 1 } else { at_end + half }
   prove (before.position + at_end + 1) % ring_size == 0
   prove (before.position + at_half + 1) % ring_size == half
-  bytes_take_time(arrivals, timing, 0, arrivals.size - 1)
-  bytes_take_time(arrivals, timing, at_end, arrivals.size - 1)
-  bytes_take_time(arrivals, timing, at_half, arrivals.size - 1)
+  bytes_take_time(arrivals, timing, 0, with_lap - 1)
+  bytes_take_time(arrivals, timing, at_end, with_lap - 1)
+  bytes_take_time(arrivals, timing, at_half, with_lap - 1)
 }
 
 pub proof fn no_needless_alarm(before: Sample, after: Sample, ring_size: Size, timing: Timing) {
