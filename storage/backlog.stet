@@ -76,8 +76,10 @@ fn Backlog.make_room(edit self) -> Bool {
 pub fn Backlog.take_loss(edit self) -> Loss? {
   while @entries.size > 0 and @is_lost(0) { @drop_lost(0) }
 
-  loss = replace(edit @loss_before(0), Loss {})
-  if loss == Loss {} { none } else { loss }
+  loss = @loss_before(0)
+  if loss == Loss {} { return none }
+  @set_loss_before(0, Loss {})
+  loss
 }
 
 pub fn Backlog.size(self) -> Size { @entries.size }
@@ -148,7 +150,7 @@ pub fn Backlog.finish_rescue(edit self, span: Span) {
   if @is_overrun(span.start) { return }
 
   @rescue_area.keep_copy(span.size)
-  @entries.at(@next_to_rescue).is_rescued = true
+  @entries.set(@next_to_rescue, Entry { ..@entries.at(@next_to_rescue), is_rescued: true })
   @next_to_rescue += 1
 }
 
@@ -164,10 +166,18 @@ fn Backlog.is_lost(self, index: Size) -> Bool {
 
 fn Backlog.drop_lost(edit self, index: Size) {
   entry = @remove(index)
-  edit loss = @loss_before(index)
-  loss = loss.combined_with(Loss { ..entry.loss_before, overrun: true })
+  loss = Loss { ..entry.loss_before, overrun: true }
+  @set_loss_before(index, loss.combined_with(@loss_before(index)))
 }
 
-fn Backlog.loss_before(self, index: Size) -> edit Loss {
+fn Backlog.loss_before(self, index: Size) -> Loss {
   if index < @entries.size { @entries.at(index).loss_before } else { @loss_at_end }
+}
+
+fn Backlog.set_loss_before(edit self, index: Size, loss: Loss) {
+  if index < @entries.size {
+    @entries.set(index, Entry { ..@entries.at(index), loss_before: loss })
+  } else {
+    @loss_at_end = loss
+  }
 }

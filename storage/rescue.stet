@@ -6,7 +6,24 @@ import ./view { View, view_of }
 pub type RescueArea { memory: List<u8>, front: Size = 0, used: Size = 0 }
   where front <= memory.size and used <= memory.size
 
+// The bytes of all the copies that were kept and haven't been released, oldest first.
+pub spec fn RescueArea.kept(self) -> [u8] { @from_front()[..@used] }
+
+// The bytes in the free room, where a new copy waits to be kept.
+pub spec fn RescueArea.spare(self) -> [u8] { @from_front()[@used..] }
+
+spec fn RescueArea.from_front(self) -> [u8] {
+  opaque
+
+  claim result.size == @memory.size
+  claim every distance in 0..@memory.size { result[distance] == @memory[@offset(distance)] }
+
+  @memory[@front..] + @memory[..@front]
+}
+
 pub fn RescueArea.new(capacity: Size) -> RescueArea {
+  claim result.kept().is_empty(), result.room() == capacity
+
   RescueArea { memory: List.filled(capacity, u8(0)) }
 }
 
@@ -16,6 +33,8 @@ pub fn RescueArea.room(self) -> Size { @memory.size - @used }
 // Copies a message into the free room, which stays free unless `keep_copy` is called.
 pub fn RescueArea.copy_in(edit self, message: View) {
   require message.size() <= @room()
+  claim @kept() == (old self).kept()
+  claim message.bytes().is_prefix_of(@spare())
 
   @write(@used, message.first)
   @write(@used + message.first.size, message.second)
@@ -23,25 +42,31 @@ pub fn RescueArea.copy_in(edit self, message: View) {
 
 pub fn RescueArea.keep_copy(edit self, size: Size) {
   require size <= @room()
+  claim @kept() == (old self).kept() + (old self).spare()[..size]
 
   @used += size
 }
 
 pub fn RescueArea.view_oldest(self, size: Size) -> View {
   require size <= @used
+  claim result.bytes() == @kept()[..size]
 
   view_of(@memory, @front, size)
 }
 
 pub fn RescueArea.release_oldest(edit self, size: Size) {
   require size <= @used
+  claim @kept() == (old self).kept()[size..]
 
   @front = @offset(size)
   @used -= size
 }
 
 fn RescueArea.write(edit self, distance: Size, bytes: [u8]) {
+  spec before = (old self).from_front()
+
   require distance + bytes.size <= @memory.size
+  claim @from_front() == before[..distance] + bytes + before[distance + bytes.size..]
 
   offset = @offset(distance)
   first_size = min(bytes.size, @memory.size - offset)
