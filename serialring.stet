@@ -5,12 +5,15 @@
 
 pub module
 
+must only panic explicitly
+must terminate
+
 import ./clues/framing { Contents, Framer }
 import ./clues/laps { Advance, advance_between }
 import ./clues/sample { Sample, check_clock, read_sample }
 import ./config as configs
 import ./hardware { Uart }
-import ./storage/backlog { Backlog, Span }
+import ./storage/backlog { Backlog, ByteNumber, Span }
 import ./storage/loss as losses
 import ./storage/view as views
 
@@ -29,7 +32,7 @@ pub type Verdict = intact | overwritten
 
 // A receiver is `joining` until its first boundary, and `skipping` from a loss to the next one.
 // `receiving` holds the number of the first byte of the message that's arriving.
-type Phase = joining | skipping | receiving(Int)
+type Phase = joining | skipping | receiving(ByteNumber)
 
 pub unique type Receiver {
   config: Config,
@@ -39,14 +42,15 @@ pub unique type Receiver {
   backlog: Backlog,
   phase: Phase = :joining,
   is_lending: Bool = false,
-}
+} where latest.position < ring_size
+  claim @backlog.ring_size == @ring_size
 
 // The hardware may be running already. Every later call has to be given the same `uart`, and
 // nothing else may collect its notices.
 pub fn Receiver.new(edit uart: any Uart, config: Config) -> Receiver fails ConfigError {
   ring_size = uart.ring().size
   config.check(ring_size)
-  first = read_sample(edit uart, config.timing)
+  first = read_sample(edit uart, ring_size, config.timing)
   Receiver {
     config,
     ring_size,
@@ -62,7 +66,7 @@ pub fn Receiver.is_synchronized(self) -> Bool { @phase is :receiving(_) }
 // Catches up with the hardware, and rescues the messages that are in danger. This may be called
 // while a message is being read.
 pub fn Receiver.poll(edit self, edit uart: any Uart) {
-  @observe(read_sample(edit uart, @config.timing))
+  @observe(read_sample(edit uart, @ring_size, @config.timing))
   @rescue(edit uart)
 }
 
@@ -96,7 +100,7 @@ pub fn Receiver.view(self, uart: any Uart, message: Message) -> View {
 pub fn Receiver.confirm(edit self, edit uart: any Uart, take message: Message) -> Verdict {
   Message { span } = take message
   @is_lending = false
-  @observe(read_sample(edit uart, @config.timing))
+  @observe(read_sample(edit uart, @ring_size, @config.timing))
   has_survived = @backlog.release(span)
   @rescue(edit uart)
   if has_survived { :intact } else { :overwritten }
@@ -109,12 +113,13 @@ fn Receiver.rescue(edit self, edit uart: any Uart) {
     span = @backlog.begin_rescue(uart.ring(), @config.rescue_margin) else return
 
     // A copy can be overwritten as it's made, like any other read.
-    @observe(read_sample(edit uart, @config.timing))
+    @observe(read_sample(edit uart, @ring_size, @config.timing))
     @backlog.finish_rescue(span)
   }
 }
 
 fn Receiver.observe(edit self, sample: Sample) {
+  require sample.position < @ring_size
   claim never allocates
 
   check_clock(@latest.finished - @config.timing.clock_tick, sample.started)
@@ -146,6 +151,8 @@ fn Receiver.skip_to_boundary(edit self, loss: Loss) {
 }
 
 fn Receiver.end_message(edit self, contents: Contents) {
+  proved require if @phase is :receiving(start) { not @backlog.is_overrun(start) }
+
   if @phase is :receiving(start) and start < @backlog.written {
     @backlog.add_message(start, contents)
   }

@@ -246,6 +246,19 @@ test "only one message can be held at a time" {
   expect tasks.isolated(() => ask_while_holding()) fails tasks.StopReport { .. }
 }
 
+fn use_another_uart(is_viewing: Bool) {
+  var rig = Rig(), other = Simulator(8, timing)
+  rig.receive(["a"])
+  if not is_viewing { rig.receiver.poll(edit other) }
+  _ = rig.events_with((edit held) => if is_viewing { swap(edit held.uart, edit other) })
+}
+
+test "a UART whose ring has another size isn't read" {
+  sim.allow_panics(1)
+  is_viewing = each(true, false)
+  expect tasks.isolated(() => use_another_uart(is_viewing)) fails tasks.StopReport { .. }
+}
+
 type BrokenUart { clock: List<Instant>, counter: Size = 0, memory: [u8; 4] = [0; 4] }
 
 BrokenUart is Uart {

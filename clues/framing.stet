@@ -4,8 +4,6 @@
 // begun, and it may stand for several pauses. So a position only counts as a boundary if the notice
 // can't be about an earlier one, or if the line is seen to stay silent there.
 
-must only panic explicitly
-
 import ../hardware { Timing }
 import ./laps { Advance }
 import ./sample { LatestTime, Sample }

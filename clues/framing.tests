@@ -10,10 +10,10 @@ fn findings(times: [Int], timing: Timing = usual) -> Text {
   var uart = Simulator(64, timing)
   uart.send("abcd", delay: 100)
   uart.send("efgh")
-  var before = read_sample(edit uart, timing), framer = Framer(before, timing), found = ""
+  var before = read_sample(edit uart, 64, timing), framer = Framer(before, timing), found = ""
   for time in times {
     uart.wait(time - uart.time)
-    after = read_sample(edit uart, timing)
+    after = read_sample(edit uart, 64, timing)
     advance = advance_between(before, after, 64, timing)
     found.add(match framer.step(before, after, advance, timing) {
       some(:one_message) => "1"

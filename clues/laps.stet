@@ -1,7 +1,5 @@
 // Works out how far the hardware went between two samples.
 
-must only panic explicitly
-
 import ../hardware { Timing }
 import ./sample { Sample }
 

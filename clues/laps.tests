@@ -49,7 +49,7 @@ test "the advance is right unless a lap is reported" (size: RingSize, waits: Lis
   late = Timing { ..timing, notice_delay: each(0, 25), clock_tick: each(0, 16) }
   var uart = Simulator(size, late)
   uart.send([u8(0); 1000])
-  var before = read_sample(edit uart, late), counted = 0
+  var before = read_sample(edit uart, size, late), counted = 0
   for wait in waits {
     uart.set_notice_delay(wait.notice_delay % (late.notice_delay + 1))
     uart.wait(wait.time)
@@ -58,7 +58,7 @@ test "the advance is right unless a lap is reported" (size: RingSize, waits: Lis
     stalls = wait.stalls.map(stall => Nanos(stall % 32))
     received = min((uart.time + stalls[0] + stalls[1]) / 10, 1000)
     uart.stall_reads(stalls)
-    after = read_sample(edit uart, late)
+    after = read_sample(edit uart, size, late)
     advance = advance_between(before, after, size, late)
     expect advance.bytes == (received - counted) % size
     expect advance.may_have_lapped or advance.bytes == received - counted

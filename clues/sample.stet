@@ -1,7 +1,5 @@
 // One look at the hardware.
 
-must only panic explicitly
-
 import ../hardware { Instant, Notices, Timing, Uart }
 
 // A reading of the clock, plus the tick that it may be behind by.
@@ -11,7 +9,9 @@ pub type LatestTime = Int where 0 <= it <= (1 << 62) + (1 << 58)
 // and then its position were read at some point from `started` to `finished`.
 pub data Sample { started: Instant, notices: Notices, position: Size, finished: LatestTime }
 
-pub fn read_sample(edit uart: any Uart, timing: Timing) -> Sample {
+pub fn read_sample(edit uart: any Uart, ring_size: Size, timing: Timing) -> Sample {
+  claim result.position < ring_size
+
   started = uart.now()
 
   // The notices come first, so that the position includes every byte that they're about.
@@ -19,7 +19,8 @@ pub fn read_sample(edit uart: any Uart, timing: Timing) -> Sample {
   position = uart.position()
   finished = uart.now()
   check_clock(started, finished)
-  if position >= uart.ring().size { panic("the UART's position is outside its ring") }
+  if uart.ring().size != ring_size { panic("the UART's ring has changed size") }
+  if position >= ring_size { panic("the UART's position is outside its ring") }
   Sample { started, notices, position, finished: finished + timing.clock_tick }
 }
 

@@ -6,22 +6,72 @@ import ./queue { Queue }
 import ./rescue { RescueArea }
 import ./view { View, view_of }
 
-// `start` numbers a byte of the stream, and never wraps. Byte n is at n % ring_size in the ring.
-pub data Span { start: Int, size: Size } where start >= 0
-pub data Entry { span: Span, contents: Contents, loss_before: Loss, is_rescued: Bool = false }
+// Numbers a byte of the stream, and never wraps. Byte n is at n % ring_size in the ring.
+pub type ByteNumber = Int where 0 <= it <= 1 << 62
+
+pub data Span { start: ByteNumber, size: Size }
+
+pub data Entry {
+  span: Span,
+  contents: Contents,
+  loss_before: Loss,
+  is_rescued: Bool = false,
+
+  // What the ring held at `span` when the message was rescued.
+  copied: ProofOnly<List<u8>> = proof_only([]),
+}
 
 pub type Backlog {
-  ring_size: Size,
+  pub readonly ring_size: Size,
 
   // The number of the byte that the hardware writes next, as of the latest sample.
-  pub readonly written: Int,
+  pub readonly written: ByteNumber,
   entries: Queue<Entry>,
   loss_at_end: Loss = Loss {},
   rescue_area: RescueArea,
 
   // The entries before this index have been rescued, or never can be.
   next_to_rescue: Size = 0,
+
+  // The message whose rescue has begun.
+  pub readonly copying: ProofOnly<Span?> = proof_only(none),
 } where ring_size > 0
+  claim @next_to_rescue <= @entries.size
+  claim every index in @next_to_rescue..@entries.size { not @entries.items()[index].is_rescued }
+  // The rescue area holds the copies of the rescued messages, in order, and nothing else.
+  claim @rescue_area.kept() == copies_of(@entries.items())
+  claim every entry in @entries.items() {
+    entry.copied.size == if entry.is_rescued { entry.span.size } else { 0 }
+  }
+  claim if @copying is some(span) and @written - span.start < @ring_size {
+    @next_to_rescue < @entries.size
+      and @entries.items()[@next_to_rescue].span == span
+      and span.size <= @rescue_area.room()
+  }
+
+spec fn copies_of(entries: [Entry]) -> [u8] { entries.flat_map(entry => entry.copied) }
+
+proof fn oldest_copy_is_first(entries: [Entry]) {
+  claim if entries.size > 0 {
+    copies_of(entries) == entries[0].copied + copies_of(entries[1..])
+  }
+}
+
+// The messages that are waiting, oldest first.
+pub spec fn Backlog.waiting(self) -> [Entry] { @entries.items() }
+
+// What the ring holds in the slots of `span`.
+pub spec fn bytes_at(ring: [u8], span: Span) -> [u8] {
+  if ring.is_empty() or span.size > ring.size { return [] }
+  offset = span.start % ring.size
+  (ring + ring)[offset..offset + span.size]
+}
+
+// The copy that finish_rescue would keep.
+pub spec fn Backlog.new_copy(self, span: Span) -> [u8] {
+  spare = @rescue_area.spare()
+  spare[..min(span.size, spare.size)]
+}
 
 pub fn Backlog.new(
   ring_size: Size,
@@ -29,6 +79,8 @@ pub fn Backlog.new(
   max_messages: Size,
   rescue_size: Size,
 ) -> Backlog {
+  require ring_size > 0, max_messages > 0
+
   unused = Entry { span: Span { start: 0, size: 0 }, contents: :one_message, loss_before: Loss {} }
   Backlog {
     ring_size,
@@ -38,18 +90,22 @@ pub fn Backlog.new(
   }
 }
 
-pub fn Backlog.advance(edit self, bytes: Size) { @written += bytes }
+pub fn Backlog.advance(edit self, bytes: Size) {
+  @written = ByteNumber.of(@written + bytes) else panic("the receiver has counted 2^62 bytes")
+}
 
 // How many more bytes it takes for the position to reach byte `start`. That byte is lost from then
 // on, since the hardware changes a slot before it counts it.
-fn Backlog.headroom(self, start: Int) -> Int { start + @ring_size - @written }
+fn Backlog.headroom(self, start: ByteNumber) -> Int { start + @ring_size - @written }
 
-pub fn Backlog.is_overrun(self, start: Int) -> Bool { @headroom(start) <= 0 }
+pub fn Backlog.is_overrun(self, start: ByteNumber) -> Bool { @headroom(start) <= 0 }
 
 pub fn Backlog.add_loss(edit self, loss: Loss) { @loss_at_end = @loss_at_end.combined_with(loss) }
 
 // Adds the bytes from `start` to the newest.
-pub fn Backlog.add_message(edit self, start: Int, contents: Contents) {
+pub fn Backlog.add_message(edit self, start: ByteNumber, contents: Contents) {
+  require 0 < @written - start < @ring_size
+
   if @entries.is_full() and not @make_room() {
     @add_loss(Loss { queue_full: true })
     return
@@ -74,7 +130,11 @@ fn Backlog.make_room(edit self) -> Bool {
 
 // Removes and returns the loss that comes before the oldest surviving message, if there is one.
 pub fn Backlog.take_loss(edit self) -> Loss? {
-  while @entries.size > 0 and @is_lost(0) { @drop_lost(0) }
+  while @entries.size > 0 and @is_lost(0) {
+    decreases @entries.size
+
+    @drop_lost(0)
+  }
 
   loss = @loss_before(0)
   if loss == Loss {} { return none }
@@ -90,9 +150,16 @@ pub fn Backlog.oldest(self) -> Entry? {
 
 // Finds a message that `oldest` returned, wherever it is now.
 pub fn Backlog.view(self, ring: [u8], span: Span) -> View {
-  require ring.size == @ring_size
+  claim result.bytes()
+    == if @oldest() is some(entry) and entry.span == span and entry.is_rescued {
+      entry.copied
+    } else {
+      bytes_at(ring, span)
+    }
+
   claim never allocates
 
+  proof oldest_copy_is_first(@waiting())
   if @oldest() is some(entry) and entry.span == span and entry.is_rescued {
     @rescue_area.view_oldest(span.size)
   } else {
@@ -102,6 +169,11 @@ pub fn Backlog.view(self, ring: [u8], span: Span) -> View {
 
 fn Backlog.view_in_ring(self, ring: [u8], span: Span) -> View {
   from ring
+  claim result.bytes() == bytes_at(ring, span), result.size() == span.size
+
+  if ring.size != @ring_size or span.size > ring.size {
+    panic("the UART or the message isn't this receiver's")
+  }
 
   view_of(ring, span.start % @ring_size, span.size)
 }
@@ -116,15 +188,18 @@ pub fn Backlog.release(edit self, span: Span) -> Bool {
   claim never allocates
 
   if @oldest()?.span != span or @is_lost(0) { return false }
-  if @remove(0).is_rescued { @rescue_area.release_oldest(span.size) }
+  @copying = proof_only(none)
+  _ = @remove(0)
   true
 }
 
 // Copies the oldest message that `margin` more bytes would overrun, if there's room for it.
 pub fn Backlog.begin_rescue(edit self, ring: [u8], margin: Size) -> Span? {
-  require ring.size == @ring_size
+  claim @copying == result
+  claim if result is some(span) { @new_copy(span) == bytes_at(ring, span) }
   claim never allocates
 
+  @copying = proof_only(none)
   while @next_to_rescue < @entries.size {
     span = @entries.at(@next_to_rescue).span
     if @headroom(span.start) > margin { break }
@@ -135,6 +210,7 @@ pub fn Backlog.begin_rescue(edit self, ring: [u8], margin: Size) -> Span? {
 
     if span.size > @rescue_area.room() { break }
     @rescue_area.copy_in(@view_in_ring(ring, span))
+    @copying = proof_only(span)
     return span
   }
 
@@ -144,27 +220,48 @@ pub fn Backlog.begin_rescue(edit self, ring: [u8], margin: Size) -> Span? {
 // Keeps the copy unless the hardware reached the message first. That's only known once the backlog
 // has been advanced to a sample that was taken after the copy.
 pub fn Backlog.finish_rescue(edit self, span: Span) {
+  proved require @copying == span
   claim if old @written - span.start >= old @ring_size { identical(self, old self) }
   claim never allocates
 
   if @is_overrun(span.start) { return }
 
+  entry = Entry {
+    ..@entries.at(@next_to_rescue),
+    is_rescued: true,
+    copied: proof_only(@new_copy(span)),
+  }
+
   @rescue_area.keep_copy(span.size)
-  @entries.set(@next_to_rescue, Entry { ..@entries.at(@next_to_rescue), is_rescued: true })
+  @entries.set(@next_to_rescue, entry)
   @next_to_rescue += 1
+  @copying = proof_only(none)
 }
 
 fn Backlog.remove(edit self, index: Size) -> Entry {
+  require index < @entries.size
+  proved require @is_lost(index) or (index == 0 and @copying is none)
+  claim result == (old self).waiting()[index]
+  claim @waiting() == (old self).waiting().without(index)
+
   if index < @next_to_rescue { @next_to_rescue -= 1 }
-  @entries.remove(index)
+  entry = @entries.remove(index)
+  if entry.is_rescued { @rescue_area.release_oldest(entry.span.size) }
+  entry
 }
 
 fn Backlog.is_lost(self, index: Size) -> Bool {
+  require index < @entries.size
+
   entry = @entries.at(index)
   not entry.is_rescued and @is_overrun(entry.span.start)
 }
 
 fn Backlog.drop_lost(edit self, index: Size) {
+  require index < @entries.size
+  proved require @is_lost(index)
+  claim @entries.size == old @entries.size - 1, not @entries.is_full()
+
   entry = @remove(index)
   loss = Loss { ..entry.loss_before, overrun: true }
   @set_loss_before(index, loss.combined_with(@loss_before(index)))
