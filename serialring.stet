@@ -44,6 +44,12 @@ pub unique type Receiver {
   is_lending: Bool = false,
 } where latest.position < ring_size
   claim @backlog.ring_size == @ring_size
+  // Wherever the next message begins, nothing before it is silently missing.
+  claim match @phase {
+    :joining => @backlog.can_resume_at(@backlog.written)
+    :skipping => @backlog.ends_in_loss()
+    :receiving(start) => start <= @backlog.written and @backlog.can_resume_at(start)
+  }
 
 // The hardware may be running already. Every later call has to be given the same `uart`, and
 // nothing else may collect its notices.
@@ -131,21 +137,21 @@ fn Receiver.observe(edit self, sample: Sample) {
 }
 
 fn Receiver.count_bytes(edit self, advance: Advance) {
-  @backlog.advance(advance.bytes)
   if advance.may_have_lapped {
-    // Counting one lap overruns all that was in the ring, so it doesn't matter how many there were.
-    @backlog.advance(@ring_size)
-    @skip_to_boundary(Loss { possible_lap: true })
+    @backlog.add_possible_lap()
+    @phase = :skipping
   }
 
-  match @phase {
-    :joining => if advance.bytes > 0 { @skip_to_boundary(Loss { joined_late: true }) }
-    :receiving(start) => if @backlog.is_overrun(start) { @skip_to_boundary(Loss { overrun: true }) }
-    :skipping => {}
+  if @phase == :joining and advance.bytes > 0 { @skip_to_boundary(Loss { joined_late: true }) }
+  @backlog.advance(advance.bytes)
+  if @phase is :receiving(start) and @backlog.is_overrun(start) {
+    @skip_to_boundary(Loss { overrun: true })
   }
 }
 
 fn Receiver.skip_to_boundary(edit self, loss: Loss) {
+  proved require loss != Loss {}
+
   @backlog.add_loss(loss)
   @phase = :skipping
 }

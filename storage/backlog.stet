@@ -1,5 +1,7 @@
 // The messages that are waiting to be read, and the losses between them.
 
+part backlog_terms
+
 import ../clues/framing { Contents }
 import ./loss { Loss }
 import ./queue { Queue }
@@ -35,7 +37,34 @@ pub type Backlog {
 
   // The message whose rescue has begun.
   pub readonly copying: ProofOnly<Span?> = proof_only(none),
+
+  // Where the last message to be released ended, and whether a loss has been reported since.
+  pub readonly released_to: ProofOnly<ByteNumber>,
+  pub readonly is_after_loss: ProofOnly<Bool> = proof_only(false),
+
+  // Where each possible lap began that hasn't been reported yet.
+  pub readonly laps: ProofOnly<List<ByteNumber>> = proof_only([]),
 } where ring_size > 0
+  // The messages are in order, and wherever bytes are missing between them, there's a loss.
+  claim @released_to <= @written
+  claim every entry in @entries.items() { entry.span.size > 0 and entry.span.end() <= @written }
+  claim every index, entry in @entries.items() {
+    start = gap_start(@entries.items(), index, @released_to)
+    has_loss = entry.loss_before != Loss {} or (index == 0 and @is_after_loss)
+    start == entry.span.start or (start < entry.span.start and has_loss)
+  }
+  // Each lap's report is waiting in front of the first message that ends after it began.
+  claim every lap in @laps { lap < @written }
+  claim every lap in @laps {
+    every index, entry in @entries.items() {
+      if (index == 0 or @entries.items()[index - 1].span.end() <= lap) and lap < entry.span.end() {
+        entry.loss_before.possible_lap
+      }
+    }
+  }
+  claim every lap in @laps {
+    @loss_at_end.possible_lap or (@entries.items().last() is some(entry) and lap < entry.span.end())
+  }
   claim @next_to_rescue <= @entries.size
   claim every index in @next_to_rescue..@entries.size { not @entries.items()[index].is_rescued }
   // The rescue area holds the copies of the rescued messages, in order, and nothing else.
@@ -48,30 +77,9 @@ pub type Backlog {
       and @entries.items()[@next_to_rescue].span == span
       and span.size <= @rescue_area.room()
   }
-
-spec fn copies_of(entries: [Entry]) -> [u8] { entries.flat_map(entry => entry.copied) }
-
-proof fn oldest_copy_is_first(entries: [Entry]) {
-  claim if entries.size > 0 {
-    copies_of(entries) == entries[0].copied + copies_of(entries[1..])
-  }
-}
-
-// The messages that are waiting, oldest first.
-pub spec fn Backlog.waiting(self) -> [Entry] { @entries.items() }
-
-// What the ring holds in the slots of `span`.
-pub spec fn bytes_at(ring: [u8], span: Span) -> [u8] {
-  if ring.is_empty() or span.size > ring.size { return [] }
-  offset = span.start % ring.size
-  (ring + ring)[offset..offset + span.size]
-}
-
-// The copy that finish_rescue would keep.
-pub spec fn Backlog.new_copy(self, span: Span) -> [u8] {
-  spare = @rescue_area.spare()
-  spare[..min(span.size, spare.size)]
-}
+  claim every pub method except [add_message, finish_rescue] { @adds_nothing_to(old self) }
+  claim every pub method except [release] { @keeps_rescued_of(old self) }
+  claim every pub method except [add_message] { @keeps_last_gap_of(old self) }
 
 pub fn Backlog.new(
   ring_size: Size,
@@ -85,6 +93,7 @@ pub fn Backlog.new(
   Backlog {
     ring_size,
     written: position,
+    released_to: proof_only(position),
     entries: Queue.new(max_messages, unused),
     rescue_area: RescueArea(rescue_size),
   }
@@ -102,9 +111,25 @@ pub fn Backlog.is_overrun(self, start: ByteNumber) -> Bool { @headroom(start) <=
 
 pub fn Backlog.add_loss(edit self, loss: Loss) { @loss_at_end = @loss_at_end.combined_with(loss) }
 
+// Counting one lap overruns all that was in the ring, so it doesn't matter how many there were.
+pub fn Backlog.add_possible_lap(edit self) {
+  claim @laps == old @laps + [old @written]
+
+  spec start = @written
+  @advance(@ring_size)
+  @add_loss(Loss { possible_lap: true })
+  @laps = proof_only(@laps + [start])
+}
+
 // Adds the bytes from `start` to the newest.
 pub fn Backlog.add_message(edit self, start: ByteNumber, contents: Contents) {
   require 0 < @written - start < @ring_size
+  proved require @can_resume_at(start)
+  claim @can_resume_at(@written)
+  claim every entry in @waiting() {
+    is_new = entry.span.start == start and entry.span.end() == @written
+    (old self).has(entry) or (is_new and entry.contents == contents and not entry.is_rescued)
+  }
 
   if @entries.is_full() and not @make_room() {
     @add_loss(Loss { queue_full: true })
@@ -118,6 +143,9 @@ pub fn Backlog.add_message(edit self, start: ByteNumber, contents: Contents) {
 
 // Drops a lost message, if there is one. Only the oldest that's still in the ring has to be tried.
 fn Backlog.make_room(edit self) -> Bool {
+  claim if result { not @entries.is_full() }
+  claim @adds_nothing_to(old self), @keeps_rescued_of(old self), @keeps_last_gap_of(old self)
+
   for index in 0..@entries.size {
     if @entries.at(index).is_rescued { continue }
     if not @is_lost(index) { break }
@@ -130,15 +158,30 @@ fn Backlog.make_room(edit self) -> Bool {
 
 // Removes and returns the loss that comes before the oldest surviving message, if there is one.
 pub fn Backlog.take_loss(edit self) -> Loss? {
+  claim @is_after_loss == (old @is_after_loss or result is not none)
+  claim if @oldest() is some(entry) {
+    @released_to == entry.span.start or (@released_to < entry.span.start and @is_after_loss)
+  } else {
+    @ends_in_loss() == @is_after_loss
+  }
+
+  claim every lap in @laps { @oldest() is some(entry) and entry.span.end() <= lap }
+  claim every lap in old @laps {
+    @laps.has(lap) or (result is some(loss) and loss.possible_lap)
+  }
+
   while @entries.size > 0 and @is_lost(0) {
     decreases @entries.size
+    invariant @adds_nothing_to(old self), @keeps_rescued_of(old self), @keeps_last_gap_of(old self)
 
     @drop_lost(0)
   }
 
   loss = @loss_before(0)
   if loss == Loss {} { return none }
-  @set_loss_before(0, Loss {})
+  @is_after_loss = proof_only(true)
+  @laps = proof_only(@laps.filter(lap => @oldest() is some(entry) and entry.span.end() <= lap))
+  set_loss_before(edit @entries, edit @loss_at_end, 0, Loss {})
   loss
 }
 
@@ -185,11 +228,25 @@ pub fn Backlog.release(edit self, span: Span) -> Bool {
     == ((old self).oldest() is some(entry)
       and entry.span == span
       and (entry.is_rescued or old @written - span.start < old @ring_size))
+  claim if result {
+    @waiting() == (old self).waiting()[1..]
+      and @released_to == span.end()
+      and not @is_after_loss
+      and @laps == (old @laps).filter(lap => span.end() <= lap)
+  } else {
+    identical(self, old self)
+  }
+
   claim never allocates
 
   if @oldest()?.span != span or @is_lost(0) { return false }
+  proof oldest_copy_is_first(@waiting())
+  if @entries.remove(0).is_rescued { @rescue_area.release_oldest(span.size) }
+  if @next_to_rescue > 0 { @next_to_rescue -= 1 }
   @copying = proof_only(none)
-  _ = @remove(0)
+  @released_to = proof_only(span.end())
+  @is_after_loss = proof_only(false)
+  @laps = proof_only(@laps.filter(lap => span.end() <= lap))
   true
 }
 
@@ -222,6 +279,15 @@ pub fn Backlog.begin_rescue(edit self, ring: [u8], margin: Size) -> Span? {
 pub fn Backlog.finish_rescue(edit self, span: Span) {
   proved require @copying == span
   claim if old @written - span.start >= old @ring_size { identical(self, old self) }
+  claim every entry in @waiting() {
+    (old self).has(entry)
+      or (entry.span == span
+        and entry.copied == (old self).new_copy(span)
+        and any other in (old self).waiting() {
+          other.span == span and other.contents == entry.contents
+        })
+  }
+
   claim never allocates
 
   if @is_overrun(span.start) { return }
@@ -238,18 +304,6 @@ pub fn Backlog.finish_rescue(edit self, span: Span) {
   @copying = proof_only(none)
 }
 
-fn Backlog.remove(edit self, index: Size) -> Entry {
-  require index < @entries.size
-  proved require @is_lost(index) or (index == 0 and @copying is none)
-  claim result == (old self).waiting()[index]
-  claim @waiting() == (old self).waiting().without(index)
-
-  if index < @next_to_rescue { @next_to_rescue -= 1 }
-  entry = @entries.remove(index)
-  if entry.is_rescued { @rescue_area.release_oldest(entry.span.size) }
-  entry
-}
-
 fn Backlog.is_lost(self, index: Size) -> Bool {
   require index < @entries.size
 
@@ -261,20 +315,30 @@ fn Backlog.drop_lost(edit self, index: Size) {
   require index < @entries.size
   proved require @is_lost(index)
   claim @entries.size == old @entries.size - 1, not @entries.is_full()
+  claim @adds_nothing_to(old self), @keeps_rescued_of(old self), @keeps_last_gap_of(old self)
 
-  entry = @remove(index)
-  loss = Loss { ..entry.loss_before, overrun: true }
-  @set_loss_before(index, loss.combined_with(@loss_before(index)))
+  loss = Loss { ..@loss_before(index), overrun: true }.combined_with(@loss_before(index + 1))
+  proof no_copy_to_drop(@waiting(), index)
+  _ = @entries.remove(index)
+  if index < @next_to_rescue { @next_to_rescue -= 1 }
+  set_loss_before(edit @entries, edit @loss_at_end, index, loss)
 }
 
 fn Backlog.loss_before(self, index: Size) -> Loss {
   if index < @entries.size { @entries.at(index).loss_before } else { @loss_at_end }
 }
 
-fn Backlog.set_loss_before(edit self, index: Size, loss: Loss) {
-  if index < @entries.size {
-    @entries.set(index, Entry { ..@entries.at(index), loss_before: loss })
+// This is only part of a change, so it can't be a method, which would have to keep every claim.
+fn set_loss_before(edit entries: Queue<Entry>, edit loss_at_end: Loss, index: Size, loss: Loss) {
+  spec before = (old entries).items()
+
+  claim entries.items().size == before.size
+  claim every n in 0..before.size { entries.items()[n].is_like(before[n]) }
+  claim copies_of(entries.items()) == copies_of(before) by { same_copies(entries.items(), before) }
+
+  if index < entries.size {
+    entries.set(index, Entry { ..entries.at(index), loss_before: loss })
   } else {
-    @loss_at_end = loss
+    loss_at_end = loss
   }
 }
