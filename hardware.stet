@@ -2,6 +2,13 @@
 
 pub module
 
+import ./proved/line
+import ./proved/truth
+
+// Only proofs use these.
+pub type Line = line.Line
+pub type Truth = truth.Truth
+
 // A Duration counts microseconds, which is longer than a byte takes on a fast line. These count
 // nanoseconds, and their limits (9 and 146 years) leave room to add them up.
 pub type Nanos = Int where 0 <= it <= 1 << 58
@@ -17,17 +24,24 @@ pub data Notices {
 // Hardware that writes the bytes it receives around a ring. Any amount of time may pass between two
 // calls, and the hardware keeps writing.
 pub trait Uart {
+  // What's really happening on the line. It's only for proofs, so leave it out of your own Uart.
+  spec truth(self) -> Truth { Truth.unknown() }
+
   // The ring's memory, whose size never changes.
   ring(self) -> [u8]
+    claim @truth().allows_ring(result)
 
   // The index that the next byte goes to. That slot may have been changed already.
   position(edit self) -> Size
+    claim @truth().follows_position((old self).truth(), result)
 
   // Returns the raised notices and clears them, as one step.
   collect_notices(edit self) -> Notices
+    claim @truth().follows_notices((old self).truth(), result)
 
   // Reads a clock that never goes back.
   now(edit self) -> Instant
+    claim @truth().follows_clock((old self).truth(), result)
 }
 
 // Limits that the line and the hardware always keep. The receiver's answers are only as good as

@@ -1,6 +1,7 @@
 // One look at the hardware.
 
 import ../hardware { Instant, Notices, Timing, Uart }
+import ../proved/truth { Truth }
 
 // A reading of the clock, plus the tick that it may be behind by.
 pub type LatestTime = Int where 0 <= it <= (1 << 62) + (1 << 58)
@@ -9,8 +10,26 @@ pub type LatestTime = Int where 0 <= it <= (1 << 62) + (1 << 58)
 // and then its position were read at some point from `started` to `finished`.
 pub data Sample { started: Instant, notices: Notices, position: Size, finished: LatestTime }
 
+// What a sample that was read between `was` and `now` is sure to show. The laws about laps and
+// framing need all of this, and it only holds if the reads are made in the right order.
+pub spec fn Sample.is_true_to(self, was: Truth, now: Truth) -> Bool {
+  now.is_after(was)
+    and max(@started, was.collected_at) <= now.collected_at <= @finished
+    and now.line.raises(@notices, was.collected_at, now.collected_at)
+    and max(was.counted, was.arrived) <= now.counted
+    and now.line.has_count_between(now.counted, now.collected_at, @finished)
+    and @position == now.counted % now.line.ring_size
+    and now.notes_lap_since(was)
+}
+
 pub fn read_sample(edit uart: any Uart, ring_size: Size, timing: Timing) -> Sample {
   claim result.position < ring_size
+  claim if uart.truth().is_known {
+    uart.truth().is_after((old uart).truth())
+      and if uart.truth().line.timing == timing {
+        result.is_true_to((old uart).truth(), uart.truth())
+      }
+  }
 
   started = uart.now()
 

@@ -1,6 +1,76 @@
 // What the proofs assume about the line. `arrivals` has the true time at which each byte arrived.
 
-import ../hardware { Timing }
+import ../hardware { Notices, Timing }
+
+// The whole history of a line, past and future. Byte n goes to slot n % ring_size, and if it ends a
+// message, its pause notice is raised at notices[n].
+pub data Line {
+  timing: Timing,
+  ring_size: Size,
+  bytes: List<u8>,
+  arrivals: List<Int>,
+  is_last: List<Bool>,
+  notices: List<Int>,
+}
+  where ring_size >= 2
+    and bytes.size == arrivals.size
+    and is_last.size == arrivals.size
+    and notices.size == arrivals.size
+
+pub spec fn Line.empty() -> Line {
+  timing = Timing { byte_time: 0, pause_time: 0, message_gap: 0 }
+  Line { timing, ring_size: 2, bytes: [], arrivals: [], is_last: [], notices: [] }
+}
+
+pub spec fn Line.keeps_timing(self) -> Bool {
+  opaque
+
+  keeps_line_speed(@arrivals, @timing) and every n in 0..@arrivals.size {
+    if @is_last[n] {
+      @arrivals[n] <= @notices[n] <= @arrivals[n] + @timing.pause_time + @timing.notice_delay
+        and (n + 1 == @arrivals.size or @arrivals[n + 1] - @arrivals[n] >= @timing.message_gap)
+    } else {
+      n + 1 < @arrivals.size and @arrivals[n + 1] - @arrivals[n] < @timing.pause_time
+    }
+  }
+}
+
+// Whether just `count` bytes had arrived at some point from `start` to `end`. A line that has
+// always been silent is like one whose last byte was long ago.
+pub spec fn Line.has_count_between(self, count: Int, start: Int, end: Int) -> Bool {
+  0 < count <= @arrivals.size
+    and (every n in 0..count { @arrivals[n] <= end })
+    and every n in count..@arrivals.size { @arrivals[n] > start }
+}
+
+// Whether these could be the notices that were raised after `start`, and by `end`.
+pub spec fn Line.raises(self, notices: Notices, start: Int, end: Int) -> Bool {
+  opaque
+
+  @raises_pause(notices.pause, start, end)
+    and (notices.halfway or not @is_mark_due(@ring_size / 2, start, end))
+    and (notices.end or not @is_mark_due(0, start, end))
+}
+
+// One pause notice stands for all those that were raised, and none waited past the response time.
+pub spec fn Line.raises_pause(self, is_raised: Bool, start: Int, end: Int) -> Bool {
+  is_raised == (any n in 0..@arrivals.size { @is_pause_raised(n, start, end) })
+    and if @timing.response_time is some(limit) {
+      every n in 0..@arrivals.size {
+        if @is_pause_raised(n, start, end) { end - @notices[n] <= limit }
+      }
+    }
+}
+
+spec fn Line.is_pause_raised(self, n: Int, start: Int, end: Int) -> Bool {
+  0 <= n < @arrivals.size and @is_last[n] and start < @notices[n] <= end
+}
+
+pub spec fn Line.is_mark_due(self, mark: Int, start: Int, end: Int) -> Bool {
+  any n, time in @arrivals {
+    (n + 1) % @ring_size == mark and start < time and time + @timing.notice_delay < end
+  }
+}
 
 pub spec fn keeps_line_speed(arrivals: [Int], timing: Timing) -> Bool {
   every n in 1..arrivals.size { arrivals[n] - arrivals[n - 1] >= timing.byte_time }
