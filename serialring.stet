@@ -79,6 +79,7 @@ pub fn Receiver.poll(edit self, edit uart: any Uart) {
 // Returns the oldest event as of the last poll. The previous message has to be confirmed first.
 pub fn Receiver.next(edit self) -> Event? {
   claim never allocates
+  claim never frees
 
   if @is_lending {
     panic("confirm each message before asking for the next event")
