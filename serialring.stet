@@ -8,12 +8,17 @@ pub module
 must only panic explicitly
 must terminate
 
+part serialring_terms, proved/receiver_proof
+
 import ./clues/framing { Contents, Framer }
 import ./clues/laps { Advance, advance_between }
 import ./clues/sample { Sample, check_clock, read_sample }
 import ./config as configs
-import ./hardware { Uart }
-import ./storage/backlog { Backlog, ByteNumber, Span }
+import ./hardware { Truth, Uart }
+import ./proved/framing_laws { Look, bears_out, shows, stepped }
+import ./proved/lap_laws
+import ./proved/line { slot_after }
+import ./storage/backlog { Backlog, ByteNumber, Entry, Span }
 import ./storage/loss as losses
 import ./storage/view as views
 
@@ -42,8 +47,23 @@ pub unique type Receiver {
   backlog: Backlog,
   phase: Phase = :joining,
   is_lending: Bool = false,
+
+  // The rest is only for proofs. This is the last message that `next` returned.
+  lent: ProofOnly<Entry?> = proof_only(none),
+
+  // The truth at the latest sample, and the true counts at the earlier ones and the last boundary.
+  truth: ProofOnly<Truth>,
+  counts: ProofOnly<List<Size>>,
+  last_boundary: ProofOnly<Size>,
 } where latest.position < ring_size
   claim @backlog.ring_size == @ring_size
+  claim @latest.started + @config.timing.clock_tick <= @latest.finished
+  // Nothing gets in front of a message once it has been lent.
+  claim if @lent is some(lent) {
+    lent.span.end() <= (if @phase is :receiving(start) { start } else { @backlog.written })
+      and (every entry in @backlog.waiting() { lent.span.start <= entry.span.start })
+      and every lap in @backlog.laps { lent.span.end() <= lap }
+  }
   // Wherever the next message begins, nothing before it is silently missing.
   claim match @phase {
     :joining => @backlog.can_resume_at(@backlog.written)
@@ -54,15 +74,23 @@ pub unique type Receiver {
 // The hardware may be running already. Every later call has to be given the same `uart`, and
 // nothing else may collect its notices.
 pub fn Receiver.new(edit uart: any Uart, config: Config) -> Receiver fails ConfigError {
+  // The other calls' claims about the line hold from here on, while the hardware is honest.
+  claim if succeeds and uart.truth().keeps(config.timing) { result.is_in_step(uart.truth()) }
+
   ring_size = uart.ring().size
   config.check(ring_size)
   first = read_sample(edit uart, ring_size, config.timing)
+  spec truth = uart.truth()
+  proof if truth.keeps(config.timing) { framing_laws.start(truth.line, look_at(first, truth)) }
   Receiver {
     config,
     ring_size,
     latest: first,
     framer: Framer(first, config.timing),
     backlog: Backlog(ring_size, first.position, config.max_messages, config.rescue_size),
+    truth: proof_only(truth),
+    counts: proof_only(extended([], first.position + 1, truth.counted)),
+    last_boundary: proof_only(truth.counted),
   }
 }
 
@@ -72,7 +100,7 @@ pub fn Receiver.is_synchronized(self) -> Bool { @phase is :receiving(_) }
 // Catches up with the hardware, and rescues the messages that are in danger. This may be called
 // while a message is being read.
 pub fn Receiver.poll(edit self, edit uart: any Uart) {
-  @observe(read_sample(edit uart, @ring_size, @config.timing))
+  @catch_up(edit uart)
   @rescue(edit uart)
 }
 
@@ -107,7 +135,7 @@ pub fn Receiver.view(self, uart: any Uart, message: Message) -> View {
 pub fn Receiver.confirm(edit self, edit uart: any Uart, take message: Message) -> Verdict {
   Message { span } = take message
   @is_lending = false
-  @observe(read_sample(edit uart, @ring_size, @config.timing))
+  @catch_up(edit uart)
   has_survived = @backlog.release(span)
   @rescue(edit uart)
   if has_survived { :intact } else { :overwritten }
@@ -120,13 +148,29 @@ fn Receiver.rescue(edit self, edit uart: any Uart) {
     span = @backlog.begin_rescue(uart.ring(), @config.rescue_margin) else return
 
     // A copy can be overwritten as it's made, like any other read.
-    @observe(read_sample(edit uart, @ring_size, @config.timing))
+    @catch_up(edit uart)
     @backlog.finish_rescue(span)
   }
 }
 
-fn Receiver.observe(edit self, sample: Sample) {
+fn Receiver.catch_up(edit self, edit uart: any Uart) {
+  claim @truth == uart.truth()
+  claim if @truth.is_known { @truth.is_after((old uart).truth()) }
+  claim if (old self).is_in_step((old uart).truth()) and @truth.is_known {
+    @is_sound() and @extends(old self) and @truth.counted >= (old uart).truth().arrived
+  }
+
+  sample = read_sample(edit uart, @ring_size, @config.timing)
+  @observe(sample, proof_only(uart.truth()))
+}
+
+fn Receiver.observe(edit self, sample: Sample, truth: ProofOnly<Truth>) {
+  spec is_honest = (old self).is_sound() and truth.is_known and sample.is_true_to(old @truth, truth)
+
   require sample.position < @ring_size
+  proved require sample.started + @config.timing.clock_tick <= sample.finished
+  claim @truth == truth
+  claim if is_honest { @is_sound() and @extends(old self) }
   claim never allocates
 
   check_clock(@latest.finished - @config.timing.clock_tick, sample.started)
@@ -134,7 +178,15 @@ fn Receiver.observe(edit self, sample: Sample) {
   boundary = @framer.step(@latest, sample, advance, @config.timing)
   @latest = sample
   @count_bytes(advance)
-  if boundary is some(contents) { @end_message(contents) }
+  if boundary is some(contents) {
+    @end_message(contents)
+    @last_boundary = proof_only(truth.counted)
+  }
+
+  @truth = truth
+  @counts = proof_only(extended(@counts, @backlog.written - old @backlog.written, truth.counted))
+  prove @has_observed(old self, advance, boundary)
+  proof if is_honest { observing_is_sound(old self, self, advance, boundary) }
 }
 
 fn Receiver.count_bytes(edit self, advance: Advance) {

@@ -23,7 +23,7 @@ pub spec fn Sample.is_true_to(self, was: Truth, now: Truth) -> Bool {
 }
 
 pub fn read_sample(edit uart: any Uart, ring_size: Size, timing: Timing) -> Sample {
-  claim result.position < ring_size
+  claim result.position < ring_size, result.started + timing.clock_tick <= result.finished
   claim if uart.truth().is_known {
     uart.truth().is_after((old uart).truth())
       and if uart.truth().line.timing == timing {

@@ -47,14 +47,14 @@ pub proof fn start(line: Line, look: Look) {
 }
 
 // A claim can't make a call that edits, so this takes the step on a copy.
-pub fn stepped(
+pub spec fn stepped(
   framer: Framer,
   before: Sample,
   after: Sample,
   advance: Advance,
   timing: Timing,
 ) -> (Framer, Contents?) {
-  var next = copy framer
+  var next = framer
   found = next.step(before, after, advance, timing)
   (next, found)
 }

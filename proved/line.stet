@@ -35,6 +35,23 @@ pub spec fn Line.keeps_timing(self) -> Bool {
   }
 }
 
+// Whether a message ends just before byte n.
+pub spec fn Line.is_boundary(self, n: Int) -> Bool { 0 < n <= @is_last.size and @is_last[n - 1] }
+
+// Whether the bytes from `start` to `end` are whole messages, and just one if `is_single`.
+pub spec fn Line.has_messages(self, start: Int, end: Int, is_single: Bool) -> Bool {
+  start < end
+    and @is_boundary(start)
+    and @is_boundary(end)
+    and if is_single {
+      every n, is_last in @is_last { not (is_last and start <= n < end - 1) }
+    }
+}
+
+pub spec fn Line.sent(self, start: Int, end: Int) -> [u8] {
+  if 0 <= start <= end <= @bytes.size { @bytes[start..end] } else { [] }
+}
+
 // Whether just `count` bytes had arrived at some point from `start` to `end`. A line that has
 // always been silent is like one whose last byte was long ago.
 pub spec fn Line.has_count_between(self, count: Int, start: Int, end: Int) -> Bool {
@@ -83,4 +100,17 @@ pub proof fn bytes_take_time(arrivals: [Int], timing: Timing, first: Int, last: 
   }
 
   if 0 <= first < last < arrivals.size { bytes_take_time(arrivals, timing, first, last - 1) }
+}
+
+pub proof fn slot_after(n: Int, distance: Int, ring_size: Int) {
+  spec slot = n % ring_size + distance
+
+  require n >= 0, 0 <= distance <= ring_size, ring_size > 0
+
+  claim (n + distance) % ring_size == if slot < ring_size { slot } else { slot - ring_size }
+}
+
+pub proof fn laps_are_ignored(n: Int, distance: Int, ring_size: Int) {
+  require n >= 0, distance >= 0, ring_size > 0
+  claim (n % ring_size + distance) % ring_size == (n + distance) % ring_size
 }

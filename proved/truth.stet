@@ -1,7 +1,7 @@
 // All that the proofs assume about the hardware: how each of its answers is tied to what's really
 // on the line. tests/truth.tests checks that the simulator behaves like this.
 
-import ../hardware { Notices }
+import ../hardware { Notices, Timing }
 import ./line { Line }
 
 // How things really stand between two calls of a Uart. `time` and `arrived` are as of the end of
@@ -33,6 +33,10 @@ pub spec fn Truth.unknown() -> Truth {
     counted: 0,
     laps: [],
   }
+}
+
+pub spec fn Truth.keeps(self, timing: Timing) -> Bool {
+  @is_known and @line.timing == timing and @line.keeps_timing()
 }
 
 // It's still the same line, and nothing has gone backward.

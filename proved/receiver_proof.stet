@@ -1,0 +1,98 @@
+// Shows that the receiver stays sound, by joining the laws about laps and framing to its calls.
+
+part of serialring
+
+// All that the proof needs to know about how `observe` moves on from `before`.
+spec fn Receiver.has_observed(self, before: Receiver, advance: Advance, found: Contents?) -> Bool {
+  lap = if advance.may_have_lapped { @ring_size } else { 0 }
+  @config == before.config
+    and @ring_size == before.ring_size
+    and @lent == before.lent
+    and @backlog.written == before.backlog.written + advance.bytes + lap
+    and @counts == extended(before.counts, advance.bytes + lap, @truth.counted)
+    and @last_boundary == (if found is none { before.last_boundary } else { @truth.counted })
+    and (if @phase is :receiving(start) {
+      if found is none {
+        @phase == before.phase and not @backlog.is_overrun(start)
+      } else {
+        start == @backlog.written
+      }
+    })
+    and every entry in @backlog.waiting() {
+      before.backlog.has(entry) or @has_just_ended(entry, before.phase, found)
+    }
+}
+
+spec fn Receiver.has_just_ended(self, entry: Entry, phase: Phase, found: Contents?) -> Bool {
+  phase == :receiving(entry.span.start)
+    and entry.span.end() == @backlog.written
+    and entry.span.size < @ring_size
+    and found == entry.contents
+    and not entry.is_rescued
+}
+
+spec fn extended(counts: [Size], times: Int, count: Size) -> [Size] {
+  opaque
+
+  claim result.size == counts.size + max(times, 0)
+  claim every n in 0..result.size {
+    result[n] == if n < counts.size { counts[n] } else { count }
+  }
+
+  counts + range_list(0, times).map(_ => count)
+}
+
+proof fn observing_is_sound(before: Receiver, after: Receiver, advance: Advance, found: Contents?) {
+  spec timing = before.config.timing
+
+  require before.is_sound(), after.truth.is_known
+  require after.latest.is_true_to(before.truth, after.truth)
+  require before.latest.started <= after.latest.started
+  require advance == advance_between(before.latest, after.latest, before.ring_size, timing)
+  require (after.framer, found)
+    == stepped(before.framer, before.latest, after.latest, advance, timing)
+  require after.has_observed(before, advance, found)
+
+  claim after.is_sound(), after.extends(before)
+  claim advance.may_have_lapped or after.truth.laps == before.truth.laps
+
+  lap_laws.advance_is_true(before.latest, before.truth, after.latest, after.truth)
+  unfold before.truth.line.raises(
+    after.latest.notices, before.truth.collected_at, after.truth.collected_at,
+  )
+  framing_laws.step(
+    before.framer,
+    before.truth.line,
+    look_at(before.latest, before.truth),
+    look_at(after.latest, after.truth),
+    advance,
+    before.last_boundary,
+  )
+
+  prove after.has_true_clues()
+  slot_after(before.backlog.written, advance.bytes, before.ring_size)
+  slot_after(before.backlog.written + advance.bytes, before.ring_size, before.ring_size)
+  prove after.has_true_counts()
+  prove after.has_true_phase()
+  prove after.extends(before)
+  prove every entry in before.backlog.waiting() { after.is_true(entry) } by {
+    stays_true(before, after, entry)
+  }
+
+  if before.lent is some(entry) { stays_true(before, after, entry) }
+  prove every entry in after.backlog.waiting() { after.is_true(entry) } by {
+    cases before.backlog.has(entry)
+  }
+}
+
+// Either the bytes since `before` were counted exactly, or they've overrun the entry.
+proof fn stays_true(before: Receiver, after: Receiver, entry: Entry) {
+  spec added = after.backlog.written - before.backlog.written
+
+  require before.is_true(entry), entry.span.end() <= before.backlog.written < before.counts.size
+  require after.extends(before), after.ring_size == before.ring_size
+  require added >= after.ring_size
+    or (added >= 0 and added == after.truth.counted - before.truth.counted)
+
+  claim after.is_true(entry)
+}
