@@ -18,7 +18,7 @@ import ./hardware { Truth, Uart }
 import ./proved/framing_laws { Look, bears_out, shows, stepped }
 import ./proved/lap_laws
 import ./proved/line { slot_after }
-import ./storage/backlog { Backlog, ByteNumber, Entry, Span }
+import ./storage/backlog { Backlog, ByteNumber, Entry, Span, bytes_at }
 import ./storage/loss as losses
 import ./storage/view as views
 
@@ -100,12 +100,34 @@ pub fn Receiver.is_synchronized(self) -> Bool { @phase is :receiving(_) }
 // Catches up with the hardware, and rescues the messages that are in danger. This may be called
 // while a message is being read.
 pub fn Receiver.poll(edit self, edit uart: any Uart) {
+  // Every lap is noted for `next` to report, and every rescued message survives.
+  claim @has_kept_up(old self, (old uart).truth(), uart.truth())
+  claim @has_only_polled_since(old self)
+
   @catch_up(edit uart)
   @rescue(edit uart)
 }
 
 // Returns the oldest event as of the last poll. The previous message has to be confirmed first.
 pub fn Receiver.next(edit self) -> Event? {
+  // A message begins and ends at real boundaries, and all before it has been delivered or reported.
+  claim if (old self).is_sound() {
+    match result {
+      some(:message(message)) => @rightly_offers(message, is_single: true)
+      some(:merged(messages)) => @rightly_offers(messages, is_single: false)
+      some(:lost(_)) => true
+      none => @has_accounted_up_to(@arriving_from()) and @backlog.laps.is_empty()
+    }
+  }
+
+  // Only a report counts as one, and only one of a possible lap settles a lap.
+  claim @is_after_loss() == ((old self).is_after_loss() or result is some(:lost(_)))
+  claim every lap in old @backlog.laps {
+    @backlog.laps.has(lap) or (result is some(:lost(loss)) and loss.possible_lap)
+  }
+
+  claim @delivered_to() == (old self).delivered_to(), @backlog.keeps_rescued_of(old @backlog)
+  claim if (old self).is_sound() { @is_sound() }
   claim never allocates
   claim never frees
 
@@ -116,6 +138,7 @@ pub fn Receiver.next(edit self) -> Event? {
   if @backlog.take_loss() is some(loss) { return :lost(loss) }
   entry = try @backlog.oldest()
   @is_lending = true
+  @lent = proof_only(entry)
   message = Message { span: entry.span }
   match entry.contents {
     :one_message => :message(message)
@@ -127,38 +150,113 @@ pub fn Receiver.next(edit self) -> Event? {
 pub fn Receiver.view(self, uart: any Uart, message: Message) -> View {
   from self, uart
 
-  @backlog.view(uart.ring(), message.span)
+  // It shows just what was sent, unless the message is spoiled, and then `confirm` will say so.
+  claim if @is_in_step(uart.truth()) and @has_lent(message) {
+    @is_spoiled(message, uart.truth())
+      or result.bytes() == uart.truth().line.sent(@start_of(message), @end_of(message))
+  }
+
+  ring = uart.ring()
+  proof if @is_in_step(uart.truth())
+      and @has_lent(message)
+      and not @backlog.is_overrun(message.span.start) {
+    ring_has_what_was_sent(self, uart.truth(), ring, message.span)
+  }
+
+  @backlog.view(ring, message.span)
 }
 
 // Polls, and says whether every view of the message showed what was sent. If that isn't certain,
 // the answer is `overwritten`, and the next event reports the loss.
 pub fn Receiver.confirm(edit self, edit uart: any Uart, take message: Message) -> Verdict {
+  spec was = (old uart).truth()
+  spec is_proper = (old self).is_in_step(was) and (old self).has_lent(old message)
+
+  // A spoiled message is never intact, and a rescued one always is.
+  claim if is_proper and uart.truth().is_known and (old self).is_spoiled(message, was) {
+    result == :overwritten
+  }
+
+  claim if (old self).has_lent(message) and (old @backlog).has_rescued(message.span) {
+    result == :intact
+  }
+
+  // Only an intact message counts as delivered, so `next` has to report any other as lost.
+  claim if is_proper and uart.truth().is_known {
+    @delivered_to()
+      == if result == :intact { (old self).end_of(message) } else { (old self).delivered_to() }
+  }
+
+  claim @is_after_loss() == ((old self).is_after_loss() and result == :overwritten)
+
+  // Otherwise it's like a poll.
+  claim every entry in (old @backlog).waiting() {
+    if entry.is_rescued and entry.span != message.span { @backlog.has(entry) }
+  }
+
+  claim if (old self).has_lent(message) { @has_kept_up(old self, was, uart.truth()) }
+
   Message { span } = take message
   @is_lending = false
   @catch_up(edit uart)
   has_survived = @backlog.release(span)
+  spec released = self
+  spec midway = uart.truth()
+  prove if (old self).has_lent(old message) { @has_kept_up(old self, was, midway) }
   @rescue(edit uart)
+  proof keeping_up_adds_up(old self, was, released, midway, self, uart.truth())
   if has_survived { :intact } else { :overwritten }
 }
 
 fn Receiver.rescue(edit self, edit uart: any Uart) {
+  claim @has_kept_up(old self, (old uart).truth(), uart.truth())
+  claim @has_only_polled_since(old self)
+
   // Each sample may bring another message that's in danger, so without a limit this might never
   // end. There's a try for each one that's waiting, and for as many new ones as could be kept.
   for _ in 0..@backlog.size() + @config.max_messages {
-    span = @backlog.begin_rescue(uart.ring(), @config.rescue_margin) else return
+    invariant @has_kept_up(old self, (old uart).truth(), uart.truth())
+    invariant @has_only_polled_since(old self)
 
-    // A copy can be overwritten as it's made, like any other read.
-    @catch_up(edit uart)
-    @backlog.finish_rescue(span)
+    if not @try_one_rescue(edit uart) { return }
   }
 }
 
-fn Receiver.catch_up(edit self, edit uart: any Uart) {
-  claim @truth == uart.truth()
-  claim if @truth.is_known { @truth.is_after((old uart).truth()) }
-  claim if (old self).is_in_step((old uart).truth()) and @truth.is_known {
-    @is_sound() and @extends(old self) and @truth.counted >= (old uart).truth().arrived
+// Returns false if there was no message to copy.
+fn Receiver.try_one_rescue(edit self, edit uart: any Uart) -> Bool {
+  claim @has_kept_up(old self, (old uart).truth(), uart.truth())
+  claim @has_only_polled_since(old self)
+
+  ring = uart.ring()
+  span = @backlog.begin_rescue(ring, @config.rescue_margin) else return false
+  proof if (old self).is_in_step(uart.truth()) {
+    prove @is_sound()
+    ring_has_what_was_sent(self, uart.truth(), ring, span)
   }
+
+  // A copy can be overwritten as it's made, like any other read.
+  @catch_up(edit uart)
+  prove if (old self).is_in_step((old uart).truth())
+      and uart.truth().is_known
+      and not @backlog.is_overrun(span.start) {
+    @backlog.new_copy(span) == @truth.line.sent(@count_at(span.start), @count_at(span.end()))
+  }
+
+  @backlog.finish_rescue(span)
+  true
+}
+
+fn Receiver.catch_up(edit self, edit uart: any Uart) {
+  claim if (old self).is_in_step((old uart).truth()) and uart.truth().is_known {
+    @truth.counted >= (old uart).truth().arrived
+  }
+
+  claim every entry in @backlog.waiting() {
+    if entry.is_rescued { (old @backlog).has(entry) }
+  }
+
+  claim @has_kept_up(old self, (old uart).truth(), uart.truth())
+  claim @has_only_polled_since(old self)
 
   sample = read_sample(edit uart, @ring_size, @config.timing)
   @observe(sample, proof_only(uart.truth()))
@@ -171,6 +269,12 @@ fn Receiver.observe(edit self, sample: Sample, truth: ProofOnly<Truth>) {
   proved require sample.started + @config.timing.clock_tick <= sample.finished
   claim @truth == truth
   claim if is_honest { @is_sound() and @extends(old self) }
+  claim every entry in @backlog.waiting() {
+    if entry.is_rescued { (old @backlog).has(entry) }
+  }
+
+  claim if is_honest { @owes_reports_since(old self) }
+  claim @has_only_polled_since(old self)
   claim never allocates
 
   check_clock(@latest.finished - @config.timing.clock_tick, sample.started)

@@ -13,6 +13,86 @@ internal spec fn Receiver.is_in_step(self, truth: Truth) -> Bool {
   truth.is_known and truth.follows_wait(@truth) and @is_sound()
 }
 
+// Whether this is the message that `next` last returned.
+internal spec fn Receiver.has_lent(self, message: Message) -> Bool {
+  @lent is some(entry) and entry.span == message.span
+}
+
+internal spec fn Receiver.start_of(self, message: Message) -> Size { @count_at(message.span.start) }
+internal spec fn Receiver.end_of(self, message: Message) -> Size { @count_at(message.span.end()) }
+
+// Whether the hardware has reached a message that wasn't rescued, or is thought to have.
+internal spec fn Receiver.is_spoiled(self, message: Message, truth: Truth) -> Bool {
+  not @backlog.has_rescued(message.span)
+    and max(truth.arrived - @start_of(message), @backlog.written - message.span.start) >= @ring_size
+}
+
+// Where the last intact message ended, and whether a loss has been reported since.
+internal spec fn Receiver.delivered_to(self) -> Size { @count_at(@backlog.released_to) }
+internal spec fn Receiver.is_after_loss(self) -> Bool { @backlog.is_after_loss }
+
+// Whether every byte before `start` has been delivered or reported lost, and none from there on has
+// been delivered.
+internal spec fn Receiver.has_accounted_up_to(self, start: Int) -> Bool {
+  @delivered_to() == start or (@delivered_to() < start and @is_after_loss())
+}
+
+// Where the message that's arriving began. If that isn't known, it's the end of what has arrived.
+internal spec fn Receiver.arriving_from(self) -> Size {
+  if @phase is :receiving(start) { @count_at(start) } else { @truth.counted }
+}
+
+// Whether a report is waiting for a possible lap that began at byte `lap`.
+internal spec fn Receiver.owes_report(self, lap: Int) -> Bool {
+  any number in @backlog.laps { @count_at(number) == lap }
+}
+
+internal spec fn Receiver.owes_no_report_before(self, end: Int) -> Bool {
+  every number in @backlog.laps { end <= @count_at(number) }
+}
+
+// Whether `message` runs from one real boundary to another, and it's its turn.
+internal spec fn Receiver.rightly_offers(self, message: Message, is_single: Bool) -> Bool {
+  @has_lent(message)
+    and @truth.line.has_messages(@start_of(message), @end_of(message), is_single)
+    and @has_accounted_up_to(@start_of(message))
+    and @owes_no_report_before(@end_of(message))
+}
+
+// Whether a call that took the hardware from `was` to `now` left the receiver in step, and missed
+// no lap. Nothing is asked of it if the hardware broke a promise.
+spec fn Receiver.has_kept_up(self, before: Receiver, was: Truth, now: Truth) -> Bool {
+  if now.is_known {
+    now.is_after(was)
+      and if before.is_in_step(was) {
+        @is_in_step(now) and @extends(before) and @owes_reports_since(before)
+      }
+  }
+}
+
+// Whether a report is waiting for each lap that has really passed since `before`, and for each that
+// was owed one then.
+spec fn Receiver.owes_reports_since(self, before: Receiver) -> Bool {
+  (every number in before.backlog.laps { @backlog.laps.has(number) })
+    and every index, lap in @truth.laps { index < before.truth.laps.size or @owes_report(lap) }
+}
+
+// Since `before`, nothing has been delivered or reported, no rescued message has been lost, and no
+// overrun one has been rescued.
+spec fn Receiver.has_only_polled_since(self, before: Receiver) -> Bool {
+  @lent == before.lent
+    and @ring_size == before.ring_size
+    and @backlog.released_to == before.backlog.released_to
+    and @backlog.is_after_loss == before.backlog.is_after_loss
+    and @backlog.written >= before.backlog.written
+    and @backlog.keeps_rescued_of(before.backlog)
+    and every entry in @backlog.waiting() {
+      if entry.is_rescued and before.backlog.is_overrun(entry.span.start) {
+        before.backlog.has(entry)
+      }
+    }
+}
+
 // Whether all that the receiver believes was true at its latest sample.
 spec fn Receiver.is_sound(self) -> Bool {
   @truth.is_known

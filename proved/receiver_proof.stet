@@ -96,3 +96,35 @@ proof fn stays_true(before: Receiver, after: Receiver, entry: Entry) {
 
   claim after.is_true(entry)
 }
+
+proof fn ring_has_what_was_sent(receiver: Receiver, truth: Truth, ring: [u8], span: Span) {
+  spec start = receiver.count_at(span.start)
+  spec end = receiver.count_at(span.end())
+
+  require receiver.is_in_step(truth), truth.allows_ring(ring)
+  require receiver.is_counted_exactly(span.start), span.end() <= receiver.backlog.written
+  require end - start == span.size, not receiver.backlog.is_overrun(span.start)
+
+  claim if truth.arrived - start < ring.size { bytes_at(ring, span) == truth.line.sent(start, end) }
+
+  if truth.arrived - start >= ring.size { return }
+  slot_after(span.start, truth.counted - start, ring.size)
+  slot_after(start, truth.counted - start, ring.size)
+  prove span.start % ring.size == start % ring.size
+  prove every n in 0..span.size { bytes_at(ring, span)[n] == truth.line.bytes[start + n] } by {
+    slot_after(start, n, ring.size)
+  }
+}
+
+proof fn keeping_up_adds_up(
+  first: Receiver,
+  was: Truth,
+  second: Receiver,
+  midway: Truth,
+  third: Receiver,
+  now: Truth,
+) {
+  claim if second.has_kept_up(first, was, midway) and third.has_kept_up(second, midway, now) {
+    third.has_kept_up(first, was, now)
+  }
+}

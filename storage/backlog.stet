@@ -49,6 +49,9 @@ pub type Backlog {
   claim @released_to <= @written
   claim every entry in @entries.items() { entry.span.size > 0 and entry.span.end() <= @written }
   claim every index, entry in @entries.items() {
+    every earlier in 0..index { @entries.items()[earlier].span.end() <= entry.span.start }
+  }
+  claim every index, entry in @entries.items() {
     start = gap_start(@entries.items(), index, @released_to)
     has_loss = entry.loss_before != Loss {} or (index == 0 and @is_after_loss)
     start == entry.span.start or (start < entry.span.start and has_loss)
@@ -253,7 +256,10 @@ pub fn Backlog.release(edit self, span: Span) -> Bool {
 // Copies the oldest message that `margin` more bytes would overrun, if there's room for it.
 pub fn Backlog.begin_rescue(edit self, ring: [u8], margin: Size) -> Span? {
   claim @copying == result
-  claim if result is some(span) { @new_copy(span) == bytes_at(ring, span) }
+  claim if result is some(span) {
+    @new_copy(span) == bytes_at(ring, span) and not @is_overrun(span.start)
+  }
+
   claim never allocates
 
   @copying = proof_only(none)

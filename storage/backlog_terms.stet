@@ -60,6 +60,10 @@ pub spec fn Backlog.has(self, entry: Entry) -> Bool {
   any other in @waiting() { other.is_like(entry) }
 }
 
+pub spec fn Backlog.has_rescued(self, span: Span) -> Bool {
+  any entry in @waiting() { entry.span == span and entry.is_rescued }
+}
+
 // No message has been added or changed since `before`.
 pub spec fn Backlog.adds_nothing_to(self, before: Backlog) -> Bool {
   every entry in @waiting() { before.has(entry) }
