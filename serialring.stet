@@ -100,11 +100,23 @@ pub fn Receiver.is_synchronized(self) -> Bool { @phase is :receiving(_) }
 // Catches up with the hardware, and rescues the messages that are in danger. This may be called
 // while a message is being read.
 pub fn Receiver.poll(edit self, edit uart: any Uart) {
+  spec was = (old uart).truth()
+  spec is_spoiled = (old self).is_in_step(was) and (old self).is_spoiled(was)
+
   // Every lap is noted for `next` to report, and every rescued message survives.
-  claim @has_kept_up(old self, (old uart).truth(), uart.truth())
+  claim @has_kept_up(old self, was, uart.truth())
   claim @has_only_polled_since(old self)
 
+  // A message that's being read is never rescued once it's spoiled.
+  claim if is_spoiled and uart.truth().is_known { @is_spoiled(uart.truth()) }
+
   @catch_up(edit uart)
+  prove if is_spoiled and uart.truth().is_known {
+    @lent is some(lent)
+      and @backlog.is_overrun(lent.span.start)
+      and not @backlog.has_rescued(lent.span)
+  }
+
   @rescue(edit uart)
 }
 
@@ -152,7 +164,7 @@ pub fn Receiver.view(self, uart: any Uart, message: Message) -> View {
 
   // It shows just what was sent, unless the message is spoiled, and then `confirm` will say so.
   claim if @is_in_step(uart.truth()) and @has_lent(message) {
-    @is_spoiled(message, uart.truth())
+    @is_spoiled(uart.truth())
       or result.bytes() == uart.truth().line.sent(@start_of(message), @end_of(message))
   }
 
@@ -173,7 +185,7 @@ pub fn Receiver.confirm(edit self, edit uart: any Uart, take message: Message) -
   spec is_proper = (old self).is_in_step(was) and (old self).has_lent(old message)
 
   // A spoiled message is never intact, and a rescued one always is.
-  claim if is_proper and uart.truth().is_known and (old self).is_spoiled(message, was) {
+  claim if is_proper and uart.truth().is_known and (old self).is_spoiled(was) {
     result == :overwritten
   }
 

@@ -21,10 +21,11 @@ internal spec fn Receiver.has_lent(self, message: Message) -> Bool {
 internal spec fn Receiver.start_of(self, message: Message) -> Size { @count_at(message.span.start) }
 internal spec fn Receiver.end_of(self, message: Message) -> Size { @count_at(message.span.end()) }
 
-// Whether the hardware has reached a message that wasn't rescued, or is thought to have.
-internal spec fn Receiver.is_spoiled(self, message: Message, truth: Truth) -> Bool {
-  not @backlog.has_rescued(message.span)
-    and max(truth.arrived - @start_of(message), @backlog.written - message.span.start) >= @ring_size
+// Whether the hardware has reached the lent message before a rescue did, or is thought to have.
+internal spec fn Receiver.is_spoiled(self, truth: Truth) -> Bool {
+  span = @lent?.span else return false
+  not @backlog.has_rescued(span)
+    and (truth.arrived - @count_at(span.start) >= @ring_size or @backlog.is_overrun(span.start))
 }
 
 // Where the last intact message ended, and whether a loss has been reported since.

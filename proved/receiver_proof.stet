@@ -128,3 +128,10 @@ proof fn keeping_up_adds_up(
     third.has_kept_up(first, was, now)
   }
 }
+
+internal proof fn reports_stay_owed(before: Receiver, was: Truth, after: Receiver, now: Truth) {
+  require before.is_in_step(was), now.is_known, after.has_kept_up(before, was, now)
+  claim every lap in was.laps {
+    if before.owes_report(lap) { after.owes_report(lap) }
+  }
+}
