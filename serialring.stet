@@ -193,6 +193,11 @@ pub fn Receiver.confirm(edit self, edit uart: any Uart, take message: Message) -
     result == :intact
   }
 
+  // The oldest message is only refused if the count has come round to it.
+  claim if (old self).has_lent(message) and (old @backlog).oldest()?.span == message.span {
+    result == :intact or @backlog.written - message.span.start >= @ring_size
+  }
+
   // Only an intact message counts as delivered, so `next` has to report any other as lost.
   claim if is_proper and uart.truth().is_known {
     @delivered_to()
@@ -267,6 +272,7 @@ fn Receiver.catch_up(edit self, edit uart: any Uart) {
     if entry.is_rescued { (old @backlog).has(entry) }
   }
 
+  claim @backlog.keeps_unharmed_of(old @backlog)
   claim @has_kept_up(old self, (old uart).truth(), uart.truth())
   claim @has_only_polled_since(old self)
 
@@ -285,6 +291,7 @@ fn Receiver.observe(edit self, sample: Sample, truth: ProofOnly<Truth>) {
     if entry.is_rescued { (old @backlog).has(entry) }
   }
 
+  claim @backlog.keeps_unharmed_of(old @backlog)
   claim if is_honest { @owes_reports_since(old self) }
   claim @has_only_polled_since(old self)
   claim never allocates

@@ -82,6 +82,7 @@ pub type Backlog {
   }
   claim every pub method except [add_message, finish_rescue] { @adds_nothing_to(old self) }
   claim every pub method except [release] { @keeps_rescued_of(old self) }
+  claim every pub method except [release, finish_rescue] { @keeps_unharmed_of(old self) }
   claim every pub method except [add_message] { @keeps_last_gap_of(old self) }
 
 pub fn Backlog.new(
@@ -129,6 +130,7 @@ pub fn Backlog.add_message(edit self, start: ByteNumber, contents: Contents) {
   require 0 < @written - start < @ring_size
   proved require @can_resume_at(start)
   claim @can_resume_at(@written)
+  claim (old @entries).is_full() or @last_gap_start() == @written
   claim every entry in @waiting() {
     is_new = entry.span.start == start and entry.span.end() == @written
     (old self).has(entry) or (is_new and entry.contents == contents and not entry.is_rescued)
@@ -147,7 +149,7 @@ pub fn Backlog.add_message(edit self, start: ByteNumber, contents: Contents) {
 // Drops a lost message, if there is one. Only the oldest that's still in the ring has to be tried.
 fn Backlog.make_room(edit self) -> Bool {
   claim if result { not @entries.is_full() }
-  claim @adds_nothing_to(old self), @keeps_rescued_of(old self), @keeps_last_gap_of(old self)
+  claim @has_only_dropped_lost_of(old self)
 
   for index in 0..@entries.size {
     if @entries.at(index).is_rescued { continue }
@@ -175,7 +177,7 @@ pub fn Backlog.take_loss(edit self) -> Loss? {
 
   while @entries.size > 0 and @is_lost(0) {
     decreases @entries.size
-    invariant @adds_nothing_to(old self), @keeps_rescued_of(old self), @keeps_last_gap_of(old self)
+    invariant @has_only_dropped_lost_of(old self)
 
     @drop_lost(0)
   }
@@ -285,6 +287,7 @@ pub fn Backlog.begin_rescue(edit self, ring: [u8], margin: Size) -> Span? {
 pub fn Backlog.finish_rescue(edit self, span: Span) {
   proved require @copying == span
   claim if old @written - span.start >= old @ring_size { identical(self, old self) }
+  claim if old @written - span.start < old @ring_size { @has_rescued(span) }
   claim every entry in @waiting() {
     (old self).has(entry)
       or (entry.span == span
@@ -321,7 +324,7 @@ fn Backlog.drop_lost(edit self, index: Size) {
   require index < @entries.size
   proved require @is_lost(index)
   claim @entries.size == old @entries.size - 1, not @entries.is_full()
-  claim @adds_nothing_to(old self), @keeps_rescued_of(old self), @keeps_last_gap_of(old self)
+  claim @has_only_dropped_lost_of(old self)
 
   loss = Loss { ..@loss_before(index), overrun: true }.combined_with(@loss_before(index + 1))
   proof no_copy_to_drop(@waiting(), index)

@@ -75,6 +75,11 @@ pub spec fn Backlog.keeps_rescued_of(self, before: Backlog) -> Bool {
   }
 }
 
+// No message that `before` had has been dropped, unless the count has come round to it.
+pub spec fn Backlog.keeps_unharmed_of(self, before: Backlog) -> Bool {
+  every entry in before.waiting() { @written - entry.span.start >= @ring_size or @has(entry) }
+}
+
 // Gap n is what lies just before entry n, and the last gap follows the last entry. This is where
 // the message before a gap ends.
 spec fn gap_start(entries: [Entry], index: Int, released_to: Int) -> Int {
@@ -99,4 +104,11 @@ pub spec fn Backlog.keeps_last_gap_of(self, before: Backlog) -> Bool {
 // Whether a message that began at `start` would be in order, and leave nothing silently missing.
 pub spec fn Backlog.can_resume_at(self, start: Int) -> Bool {
   @last_gap_start() == start or (@last_gap_start() < start and @ends_in_loss())
+}
+
+spec fn Backlog.has_only_dropped_lost_of(self, before: Backlog) -> Bool {
+  @adds_nothing_to(before)
+    and @keeps_rescued_of(before)
+    and @keeps_unharmed_of(before)
+    and @keeps_last_gap_of(before)
 }
