@@ -81,6 +81,8 @@ pub fn Receiver.new(edit uart: any Uart, config: Config) -> Receiver fails Confi
   config.check(ring_size)
   first = read_sample(edit uart, ring_size, config.timing)
   spec truth = uart.truth()
+
+  // This starts the induction that `observe` continues.
   proof if truth.keeps(config.timing) { framing_laws.start(truth.line, look_at(first, truth)) }
   Receiver {
     config,
@@ -111,12 +113,6 @@ pub fn Receiver.poll(edit self, edit uart: any Uart) {
   claim if is_spoiled and uart.truth().is_known { @is_spoiled(uart.truth()) }
 
   @catch_up(edit uart)
-  prove if is_spoiled and uart.truth().is_known {
-    @lent is some(lent)
-      and @backlog.is_overrun(lent.span.start)
-      and not @backlog.has_rescued(lent.span)
-  }
-
   @rescue(edit uart)
 }
 
@@ -168,14 +164,7 @@ pub fn Receiver.view(self, uart: any Uart, message: Message) -> View {
       or result.bytes() == uart.truth().line.sent(@start_of(message), @end_of(message))
   }
 
-  ring = uart.ring()
-  proof if @is_in_step(uart.truth())
-      and @has_lent(message)
-      and not @backlog.is_overrun(message.span.start) {
-    ring_has_what_was_sent(self, uart.truth(), ring, message.span)
-  }
-
-  @backlog.view(ring, message.span)
+  @backlog.view(uart.ring(), message.span)
 }
 
 // Polls, and says whether every view of the message showed what was sent. If that isn't certain,
@@ -308,7 +297,6 @@ fn Receiver.observe(edit self, sample: Sample, truth: ProofOnly<Truth>) {
 
   @truth = truth
   @counts = proof_only(extended(@counts, @backlog.written - old @backlog.written, truth.counted))
-  prove @has_observed(old self, advance, boundary)
   proof if is_honest { observing_is_sound(old self, self, advance, boundary) }
 }
 

@@ -95,6 +95,7 @@ pub proof fn step(
         >= line.timing.message_gap + (after.newest - before.newest - 2) * line.timing.byte_time
     }
   } by {
+    // The bytes on each side of the gap take their own time.
     bytes_take_time(line.arrivals, line.timing, before.newest + 1, n)
     bytes_take_time(line.arrivals, line.timing, n + 1, after.newest)
   }

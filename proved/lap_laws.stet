@@ -4,7 +4,7 @@ import ../clues/laps { Advance, advance_between }
 import ../clues/sample { Sample }
 import ../config { Config }
 import ../hardware { Timing }
-import ./line { bytes_take_time, keeps_line_speed, laps_are_ignored, slot_after }
+import ./line { bytes_take_time, keeps_line_speed }
 import ./truth { Truth }
 
 // Whether the position reached `mark` so long before `after` that the notice must be in it.
@@ -68,39 +68,7 @@ pub proof fn advance_is_true(before: Sample, was: Truth, after: Sample, now: Tru
   claim advance.may_have_lapped or advance.bytes == now.counted - was.counted
 
   arrivals = line.arrivals[was.counted..now.counted]
-  unfold line.keeps_timing()
-  unfold line.raises(after.notices, was.collected_at, now.collected_at)
-  laps_are_ignored(was.counted, arrivals.size, line.ring_size)
-  if arrivals.size < line.ring_size { slot_after(was.counted, arrivals.size, line.ring_size) }
-  due_notice_is_on_the_line(0, before, was, after, now)
-  due_notice_is_on_the_line(line.ring_size / 2, before, was, after, now)
   no_lap_goes_unreported(arrivals, before, after, line.ring_size, line.timing)
-}
-
-proof fn due_notice_is_on_the_line(
-  mark: Int,
-  before: Sample,
-  was: Truth,
-  after: Sample,
-  now: Truth,
-) {
-  spec line = was.line
-  spec arrivals = line.arrivals[was.counted..now.counted]
-
-  require was.counted <= now.counted <= line.arrivals.size, after.started <= now.collected_at
-  require before.position == was.counted % line.ring_size
-  require line.has_count_between(was.counted, was.collected_at, before.finished)
-
-  claim if is_notice_due(mark, arrivals, before, after, line.ring_size, line.timing) {
-    line.is_mark_due(mark, was.collected_at, now.collected_at)
-  }
-
-  prove every n in 0..arrivals.size {
-    (before.position + n + 1) % line.ring_size == (was.counted + n + 1) % line.ring_size
-      and arrivals[n] == line.arrivals[was.counted + n]
-  } by {
-    laps_are_ignored(was.counted, n + 1, line.ring_size)
-  }
 }
 
 pub proof fn no_needless_alarm(before: Sample, after: Sample, ring_size: Size, timing: Timing) {
@@ -198,5 +166,7 @@ pub proof fn no_alarm_at_a_notice(
 
   bytes_take_time(arrivals, timing, 0, arrivals.size - 1)
   prove arrivals.size <= ring_size / 2
+
+  // So few bytes can't have gone from one mark to the other.
   prove has_fresh_notices(after, ring_size)
 }

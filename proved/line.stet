@@ -109,8 +109,3 @@ pub proof fn slot_after(n: Int, distance: Int, ring_size: Int) {
 
   claim (n + distance) % ring_size == if slot < ring_size { slot } else { slot - ring_size }
 }
-
-pub proof fn laps_are_ignored(n: Int, distance: Int, ring_size: Int) {
-  require n >= 0, distance >= 0, ring_size > 0
-  claim (n % ring_size + distance) % ring_size == (n + distance) % ring_size
-}

@@ -57,9 +57,6 @@ proof fn observing_is_sound(before: Receiver, after: Receiver, advance: Advance,
   claim advance.may_have_lapped or after.truth.laps == before.truth.laps
 
   lap_laws.advance_is_true(before.latest, before.truth, after.latest, after.truth)
-  unfold before.truth.line.raises(
-    after.latest.notices, before.truth.collected_at, after.truth.collected_at,
-  )
   framing_laws.step(
     before.framer,
     before.truth.line,
@@ -75,26 +72,11 @@ proof fn observing_is_sound(before: Receiver, after: Receiver, advance: Advance,
   prove after.has_true_counts()
   prove after.has_true_phase()
   prove after.extends(before)
-  prove every entry in before.backlog.waiting() { after.is_true(entry) } by {
-    stays_true(before, after, entry)
-  }
+  prove every entry in before.backlog.waiting() { after.is_true(entry) }
 
-  if before.lent is some(entry) { stays_true(before, after, entry) }
   prove every entry in after.backlog.waiting() { after.is_true(entry) } by {
     cases before.backlog.has(entry)
   }
-}
-
-// Either the bytes since `before` were counted exactly, or they've overrun the entry.
-proof fn stays_true(before: Receiver, after: Receiver, entry: Entry) {
-  spec added = after.backlog.written - before.backlog.written
-
-  require before.is_true(entry), entry.span.end() <= before.backlog.written < before.counts.size
-  require after.extends(before), after.ring_size == before.ring_size
-  require added >= after.ring_size
-    or (added >= 0 and added == after.truth.counted - before.truth.counted)
-
-  claim after.is_true(entry)
 }
 
 proof fn ring_has_what_was_sent(receiver: Receiver, truth: Truth, ring: [u8], span: Span) {
@@ -109,11 +91,6 @@ proof fn ring_has_what_was_sent(receiver: Receiver, truth: Truth, ring: [u8], sp
 
   if truth.arrived - start >= ring.size { return }
   slot_after(span.start, truth.counted - start, ring.size)
-  slot_after(start, truth.counted - start, ring.size)
-  prove span.start % ring.size == start % ring.size
-  prove every n in 0..span.size { bytes_at(ring, span)[n] == truth.line.bytes[start + n] } by {
-    slot_after(start, n, ring.size)
-  }
 }
 
 proof fn keeping_up_adds_up(

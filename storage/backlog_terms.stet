@@ -18,18 +18,12 @@ proof fn same_copies(entries: [Entry], others: [Entry]) {
   claim copies_of(entries) == copies_of(others)
 
   if entries.is_empty() { return }
-  oldest_copy_is_first(entries)
-  oldest_copy_is_first(others)
   same_copies(entries[1..], others[1..])
 }
 
 proof fn no_copy_to_drop(entries: [Entry], index: Int) {
   require 0 <= index < entries.size, entries[index].copied.is_empty()
   claim copies_of(entries.without(index)) == copies_of(entries)
-
-  prove entries == entries[..index] + entries[index..]
-
-  oldest_copy_is_first(entries[index..])
 }
 
 // The messages that are waiting, oldest first.

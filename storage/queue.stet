@@ -52,7 +52,6 @@ pub fn Queue.remove(edit self, index: Size) -> T {
 
   item = @at(index)
   for earlier in reverse 0..index {
-    invariant @size == old @size
     invariant every n in 0..@size {
       identical(@items()[n], (old self).items()[if earlier < n <= index { n - 1 } else { n }])
     }
