@@ -137,7 +137,7 @@ fn Simulator.receive(edit self) {
   if time > @time { return }
 
   _ = @arrivals.pop_front()
-  @bytes_received += 1
+  @bytes_received = Size.of(@bytes_received + 1) else panic("the simulator has received 2^56 bytes")
   @pause_at = instant(time + @timing.pause_time)
   if @counter() == @memory.size / 2 { @schedule(:halfway) }
   if @counter() == 0 { @schedule(:end) }

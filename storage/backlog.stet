@@ -175,10 +175,12 @@ pub fn Backlog.take_loss(edit self) -> Loss? {
     @laps.has(lap) or (result is some(loss) and loss.possible_lap)
   }
 
-  while @entries.size > 0 and @is_lost(0) {
-    decreases @entries.size
+  count = @entries.size
+  for dropped in 0..count {
+    invariant @entries.size == count - dropped
     invariant @has_only_dropped_lost_of(old self)
 
+    if not @is_lost(0) { break }
     @drop_lost(0)
   }
 
