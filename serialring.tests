@@ -268,8 +268,8 @@ BrokenUart is Uart {
   fn now(edit self) -> Instant { @clock.remove(0) }
 }
 
-fn poll_once(take uart: BrokenUart) {
-  var receiver = Receiver(edit uart, plain)
+fn poll_once(take uart: BrokenUart, config: Config = plain) {
+  var receiver = Receiver(edit uart, config)
   receiver.poll(edit uart)
 }
 
@@ -288,4 +288,12 @@ test "a clock that goes back, or a position outside the ring, isn't believed" {
   expect tasks.isolated(() => poll_once(BrokenUart {
     clock: [4, 5, 7, 6],
   })) fails tasks.StopReport { .. }
+}
+
+test "a coarse clock may stand still, but can't go back by even part of a tick" {
+  sim.allow_panics(1)
+  coarse = Config { ..plain, timing: Timing { ..timing, clock_tick: 4 } }
+  expect poll_once(BrokenUart { clock: [6, 6, 6, 6] }, coarse) succeeds
+  backward = BrokenUart { clock: [4, 6, 5, 7] }
+  expect tasks.isolated(() => poll_once(backward, coarse)) fails tasks.StopReport { .. }
 }

@@ -20,6 +20,7 @@ type Session {
   // The messages before this one have been delivered or reported lost.
   expected: Size = 0,
   is_after_loss: Bool = false,
+  is_loss_due: Bool = false,
   outcomes: Set<Outcome> = Set(),
 }
 
@@ -105,7 +106,7 @@ fn Session.settle(edit self) {
 // Handles one event, and returns false if there was none.
 fn Session.handle_event(edit self, time_per_byte: Int = 0) -> Bool {
   event = @receiver.next() else {
-    expect @probe.laps.all(lap => lap.is_reported)
+    expect @probe.laps.all(lap => lap.is_reported) and not @is_loss_due
     return false
   }
 
@@ -120,6 +121,7 @@ fn Session.handle_event(edit self, time_per_byte: Int = 0) -> Bool {
 
 fn Session.note_loss(edit self, loss: Loss) {
   @is_after_loss = true
+  @is_loss_due = false
   if loss.overrun { @outcomes.add(:overrun) }
   if loss.queue_full { @outcomes.add(:queue_full) }
   if loss.joined_late { @outcomes.add(:joined_late) }
@@ -130,6 +132,7 @@ fn Session.note_loss(edit self, loss: Loss) {
 }
 
 fn Session.read_and_judge(edit self, take message: Message, kind: Outcome, time_per_byte: Int) {
+  expect not @is_loss_due
   var seen = List<u8>()
   size = @receiver.view(@probe, message).size()
   for index in 0..size {
@@ -143,7 +146,10 @@ fn Session.read_and_judge(edit self, take message: Message, kind: Outcome, time_
 
   match @receiver.confirm(edit @probe, message) {
     :intact => @judge(seen, kind)
-    :overwritten => @outcomes.add(:overwritten)
+    :overwritten => {
+      @outcomes.add(:overwritten)
+      @is_loss_due = true
+    }
   }
 }
 
