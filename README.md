@@ -98,12 +98,31 @@ yet, and `rescue_margin * byte_time` has to be more than `lag` on a timer, or mo
 
 ## What's proved
 
-For a line that keeps its `Timing`, and however late the polls are:
+These hold for any session of `poll`, `next`, `view` and `confirm`, however late the calls are and
+wherever they're interrupted. proved/session_laws.stet states them.
 
-- The number of bytes counted between two polls is exact, unless a possible lap is flagged. None is
-  flagged if there was no time for one.
-- Each boundary that's found is the real end of a message, and what's judged to be one message has
-  no boundary inside it.
+- All that was read of a message that's confirmed as intact is what was sent, whether it was read
+  from the ring or the rescue area, and even with polls in between.
+- Each `:message` or `:merged` begins and ends at a real boundary, even after an overrun. A
+  `:message` has no boundary inside it.
+- Intact messages come in order, and none comes twice. If anything is missing between two, a loss is
+  reported between them. When `next` returns none, all up to the last boundary that was found has
+  been delivered, or a loss has been reported since the last intact message.
+- If a whole lap passes between two reads of the position, a `possible_lap` is reported before any
+  later message, and before `next` returns none.
+
+They assume hardware that behaves as proved/truth.stet says, on a line that keeps its `Timing`. In
+particular, `response_time` has to be kept if it's given, and nothing else may collect the notices.
+They start from the moment that the receiver is made.
+
+Whatever the hardware does:
+
+- A rescued message keeps its bytes and its turn until it's confirmed, and is then `:intact`.
+- A message that's waiting is only dropped or refused once the receiver's count has come round to
+  its first byte. That count includes laps that couldn't be ruled out.
+- `poll`, `next`, `view` and `confirm` never allocate or free, unless your `Uart`'s methods do.
+- Every loop ends, no index is out of range and no sum overflows, in the simulator too. The only
+  panics are those listed below.
 
 For a prompt program, whatever its tick and notice delay:
 
@@ -111,25 +130,35 @@ For a prompt program, whatever its tick and notice delay:
 - With any settings that are accepted, none is flagged between two polls at the same instant, even
   if the clock ticks just then.
 
-And for the storage:
+Those two are proved of the judgment between two samples. That a prompt program's polls give such
+samples is only tested.
 
-- The check behind `confirm` passes a message exactly when it's the oldest, and either it was
-  rescued or the count hasn't come round to its first byte. A rescue copy is dropped if it has.
-- Keeping track of messages, lending one and rescuing one never allocate.
+Your program's first release proves some of these claims again, which takes a few seconds.
 
 ## What's only tested
 
-The code that joins those parts is tested, and so the rules in NOTES.md as a whole: the order of the
-hardware reads, that a view has the bytes that were sent, that each loss is reported in its place,
-and that a prompt program misses nothing. tests/sessions.tests judges random sessions, with late
-polls, late notices and interruptions between any two reads, against what was really sent. It also
-runs both ways of polling right at the limits above. Nothing has been run on real hardware.
+- That a prompt program gets every message and no report. The proofs don't say that every boundary
+  is found, or that a message in danger is rescued in time. tests/sessions.tests runs both ways of
+  polling right at the limits above.
+- The reasons that a loss gives, apart from a real lap's, and that a loss is the very next event
+  after `:overwritten`. Random sessions with late polls, late notices and stalled reads are judged
+  against what was really sent.
+- That the simulator behaves as the proofs assume, in tests/truth.tests. Nothing checks that of your
+  own `Uart`, and nothing has been run on real hardware.
 
 test/load.stet runs 30 million messages through the built code. Polling for a message, viewing it
-and confirming it took about 30 ns, or 50 ns with a rescue.
+and confirming it took about 35 ns, or 50 ns with a rescue.
 
 ## What's checked at run time
 
 `Receiver(…)` fails on settings that can't work. It doesn't know how quick your program is or how
-long its messages are, so the limits in the table are yours to keep. It's a panic if the clock goes
-back, the position is outside the ring, or `next` is called before the last message is confirmed.
+long its messages are, so the limits in the table are yours to keep. It's a panic if:
+
+- The clock goes back, the position is outside the ring, or the ring changes size.
+- `next` is called before the last message is confirmed.
+- `view` is given another receiver's message that's too large for this ring. Other mix-ups between
+  receivers, or between UARTs of one size, aren't noticed.
+- A receiver has counted 2^62 bytes, which takes 146 years at a byte a nanosecond.
+- `byte_time` is given a baud of 0.
+- The simulator is given a ring, a timing or a slowdown that can't work, or runs past 146 years or
+  2^56 bytes.
