@@ -121,8 +121,8 @@ Whatever the hardware does:
 - A message that's waiting is only dropped or refused once the receiver's count has come round to
   its first byte. That count includes laps that couldn't be ruled out.
 - `poll`, `next`, `view` and `confirm` never allocate or free, unless your `Uart`'s methods do.
-- Every loop ends, no index is out of range and no sum overflows, in the simulator too. The only
-  panics are those listed below.
+- Every loop ends, no index is out of range and no sum overflows, in the simulator too. The
+  package's own code only panics as listed below.
 
 For a prompt program, whatever its tick and notice delay:
 
@@ -159,6 +159,6 @@ long its messages are, so the limits in the table are yours to keep. It's a pani
 - `view` is given another receiver's message that's too large for this ring. Other mix-ups between
   receivers, or between UARTs of one size, aren't noticed.
 - A receiver has counted 2^62 bytes, which takes 146 years at a byte a nanosecond.
-- `byte_time` is given a baud of 0.
+- `View.at` is given an index outside the message, or `byte_time` a baud of 0.
 - The simulator is given a ring, a timing or a slowdown that can't work, or runs past 146 years or
   2^56 bytes.

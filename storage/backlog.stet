@@ -290,6 +290,7 @@ pub fn Backlog.finish_rescue(edit self, span: Span) {
   proved require @copying == span
   claim if old @written - span.start >= old @ring_size { identical(self, old self) }
   claim if old @written - span.start < old @ring_size { @has_rescued(span) }
+  claim @waiting().size == (old self).waiting().size
   claim every entry in @waiting() {
     (old self).has(entry)
       or (entry.span == span
