@@ -74,9 +74,7 @@ proof fn observing_is_sound(before: Receiver, after: Receiver, advance: Advance,
   prove after.extends(before)
   prove every entry in before.backlog.waiting() { after.is_true(entry) }
 
-  prove every entry in after.backlog.waiting() { after.is_true(entry) } by {
-    cases before.backlog.has(entry)
-  }
+  prove every entry in after.backlog.waiting() { after.is_true(entry) }
 }
 
 proof fn ring_has_what_was_sent(receiver: Receiver, truth: Truth, ring: [u8], span: Span) {
