@@ -133,7 +133,7 @@ For a prompt program, whatever its tick and notice delay:
 Those two are proved of the judgment between two samples. That a prompt program's polls give such
 samples is only tested.
 
-Your program's first release proves some of these claims again, which takes a few seconds.
+Your program's first release proves some of these claims again, which took 8 to 16 seconds.
 
 ## What's only tested
 
