@@ -95,6 +95,17 @@ test "an exact lap is reported, and the rest of that message is skipped" {
   expect rig.events() == ["next"]
 }
 
+test "a sleeper that oversleeps a lap doesn't resume in the middle of a message" {
+  var rig = Rig(Config { ..plain, timing: Timing { ..timing, response_time: 10 } })
+  rig.uart.send("0123456789abcdef")
+  rig.uart.send("do not open")
+
+  // It wakes after "do not ", and finds the first message's pause notice.
+  rig.poll_after(325)
+  rig.receive(["next"])
+  expect rig.events() == ["a lap may have been missed", "next"]
+}
+
 test "a long silence isn't taken for a lap" {
   var rig = Rig()
   rig.receive(["kept"])
