@@ -412,3 +412,58 @@ test "a program at the limits in README.md gets every message and no report" (se
 test "a sleeper loses nothing in a rare session where a message ends during a rescue" {
   session_at_the_limits(59_652, sleeps: true, reads_late: true)
 }
+
+// A sleeper whose receiver is made late, on a busy line whose notices nobody has collected.
+fn sleeper_on_busy_line(seed: Int) -> (Session, Pace) {
+  var rng = random.new(seed)
+  pace = Pace { sleeps: true, reads_late: false, wait: 5 + rng.below(20), work: 0 }
+  timing = Timing { ..with_gap_for(random_timing(edit rng), pace.wait), response_time: pace.wait }
+  config = Config { timing, rescue_size: 0, rescue_margin: 0 }
+  var session = Session(rng, 32, config)
+  for _ in 0..3 { session.send(1 + session.rng.below(8)) }
+  session.wait(sometimes(edit session.rng, 1000))
+  session.probe.counted = none
+  session.receiver = Receiver(edit session.probe, config)
+  session.is_after_loss = session.probe.uart.bytes_received > 0
+  (session, pace)
+}
+
+// Stays away until the message that's arriving has been overrun, with or without a whole lap. Does
+// nothing if too little is left to arrive.
+fn Session.oversleep(edit self) {
+  var start = 0
+  for message in @sent {
+    if start + message.size > @probe.uart.bytes_received { break }
+    start += message.size
+  }
+
+  overrun_at = start + @probe.ring().size
+  if overrun_at > @sent.sum(message => message.size) { return }
+  while @probe.uart.bytes_received < overrun_at { @wait(@timing.byte_time) }
+  @wait(sometimes(edit @rng, 300))
+}
+
+test "a sleeper that has lost its place finds a real boundary, however late it is" (seed: Int) {
+  var (session, pace) = sleeper_on_busy_line(seed)
+  session.send_many(1 + session.rng.below(40))
+  while not session.probe.uart.is_finished() {
+    if session.rng.below(8) == 0 { session.oversleep() }
+    if not session.receiver.is_synchronized() { session.wait(short_or_long(edit session.rng)) }
+    session.take_turn(pace)
+  }
+
+  session.finish()
+}
+
+test "a prompt sleeper that has lost its place finds it within one message" (seed: Int) {
+  var (session, pace) = sleeper_on_busy_line(seed)
+
+  // It has to find its place first as it joins, and then after each message that's too long.
+  for round in 0..4 {
+    if round > 0 { session.send(32 + session.rng.below(16)) }
+    for _ in 0..2 { session.send_at_full_speed(1 + session.rng.below(8)) }
+    while not session.probe.uart.is_finished() { session.take_turn(pace) }
+    session.take_turn(pace)
+    expect session.expected == session.sent.size and not session.outcomes.has(:merged)
+  }
+}
