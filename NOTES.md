@@ -26,6 +26,8 @@
 - The slot at the position counts as overwritten, so the longest message is one byte shorter than
   the ring.
 - A lap that can't be ruled out is treated as real, and costs every message that's still in the ring.
+- `response_time` isn't used to find the first boundary, or the first after a lap or after the
+  arriving message is overrun. That can cost a prompt sleeper one more message.
 - One loss report covers everything up to the next message. It doesn't say how much is missing.
 - Only complete messages are rescued, oldest first. One that doesn't fit yet makes those behind it
   wait, and one that's larger than the whole rescue area is passed over.

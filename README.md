@@ -63,11 +63,14 @@ So `Receiver(…)` fails with `:lap_too_short` unless
 ### How often to poll
 
 Polling late can cost messages, but doesn't make a wrong one pass as intact. A wrong `Timing` can,
-and so can a broken promise of `response_time`, since the receiver takes those on trust.
+since the receiver takes that on trust. So can a broken promise of `response_time`, by splitting or
+joining messages in the wrong place. A receiver that has lost its place doesn't rely on that promise
+to find it again.
 
 There are two ways to poll: on a timer, or at every notice. For the second, promise in
 `response_time` how soon a poll collects each notice, and poll on a timer too while the receiver
-isn't synchronized. To get every message and no report of a loss, work out these times:
+isn't synchronized. That timer has to keep the limit "to tell messages apart" as well. To get every
+message and no report of a loss, work out these times:
 
     wait  = the longest from the start of one timed poll to the start of the next, or response_time
     work  = the longest that it takes to poll, and then read and confirm every event

@@ -287,9 +287,12 @@ fn Receiver.observe(edit self, sample: Sample, truth: ProofOnly<Truth>) {
 
   check_clock(@latest.finished - @config.timing.clock_tick, sample.started)
   advance = advance_between(@latest, sample, @ring_size, @config.timing)
-  boundary = @framer.step(@latest, sample, advance, @config.timing)
-  @latest = sample
   @count_bytes(advance)
+
+  // A program usually loses its place by being late, so its promise isn't used to find it again.
+  trusts_response = @is_synchronized()
+  boundary = @framer.step(@latest, sample, advance, @config.timing, trusts_response)
+  @latest = sample
   if boundary is some(contents) {
     @end_message(contents)
     @last_boundary = proof_only(truth.counted)
@@ -297,7 +300,9 @@ fn Receiver.observe(edit self, sample: Sample, truth: ProofOnly<Truth>) {
 
   @truth = truth
   @counts = proof_only(extended(@counts, @backlog.written - old @backlog.written, truth.counted))
-  proof if is_honest { observing_is_sound(old self, self, advance, boundary) }
+  proof if is_honest {
+    observing_is_sound(old self, self, advance, trusts_response, boundary)
+  }
 }
 
 fn Receiver.count_bytes(edit self, advance: Advance) {

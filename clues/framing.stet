@@ -36,13 +36,15 @@ pub fn Framer.new(first: Sample, timing: Timing) -> Framer {
   }
 }
 
-// Returns none unless the position in `after` is certain to be a boundary.
+// Returns none unless the position in `after` is certain to be a boundary. That only relies on the
+// timing's response_time if `trusts_response`, and then only for this sample.
 pub fn Framer.step(
   edit self,
   before: Sample,
   after: Sample,
   advance: Advance,
   timing: Timing,
+  trusts_response: Bool,
 ) -> Contents? {
   if advance.bytes > 0 or advance.may_have_lapped {
     if @may_have_passed_pause(before, after, advance, timing) {
@@ -58,8 +60,11 @@ pub fn Framer.step(
   }
 
   if after.notices.pause {
-    if earliest_notice(before, after, timing) > @doubt_until {
+    if before.started > @doubt_until {
       @is_at_boundary = true
+    } else if trusts_response and @is_placed_by_response_time(after, timing) {
+      // is_at_boundary isn't set, so that a broken promise can't mislead later steps.
+      return replace(edit @contents, :one_message)
     } else {
       @contents = :one_or_more
     }
@@ -90,8 +95,7 @@ fn Framer.may_have_passed_pause(
   gap_among or gap_before
 }
 
-// The notices in `after` weren't raised before this time.
-fn earliest_notice(before: Sample, after: Sample, timing: Timing) -> Int {
-  response_time = timing.response_time else return before.started
-  max(before.started, after.started - response_time)
+// Whether the pause notice in `after` is about the newest byte, if it was collected as promised.
+fn Framer.is_placed_by_response_time(self, after: Sample, timing: Timing) -> Bool {
+  timing.response_time is some(limit) and after.started - limit > @doubt_until
 }

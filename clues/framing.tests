@@ -15,7 +15,7 @@ fn findings(times: [Int], timing: Timing = usual) -> Text {
     uart.wait(time - uart.time)
     after = read_sample(edit uart, 64, timing)
     advance = advance_between(before, after, 64, timing)
-    found.add(match framer.step(before, after, advance, timing) {
+    found.add(match framer.step(before, after, advance, timing, trusts_response: true) {
       some(:one_message) => "1"
       some(:one_or_more) => "+"
       none => "."

@@ -53,9 +53,10 @@ pub spec fn stepped(
   after: Sample,
   advance: Advance,
   timing: Timing,
+  trusts_response: Bool,
 ) -> (Framer, Contents?) {
   var next = framer
-  found = next.step(before, after, advance, timing)
+  found = next.step(before, after, advance, timing, trusts_response)
   (next, found)
 }
 
@@ -65,10 +66,13 @@ pub proof fn step(
   before: Look,
   after: Look,
   advance: Advance,
+  trusts_response: Bool,
   first: Size,
 ) {
-  spec next = stepped(framer, before.sample, after.sample, advance, line.timing).0
-  spec found = stepped(framer, before.sample, after.sample, advance, line.timing).1
+  spec next = stepped(framer, before.sample, after.sample, advance, line.timing, trusts_response).0
+  spec found = stepped(framer, before.sample, after.sample, advance, line.timing, trusts_response).1
+  spec is_misled =
+    trusts_response and not line.keeps_response_time(before.collected_at, after.collected_at)
 
   require line.keeps_timing(), shows(line, before), shows(line, after)
   require before.newest <= after.newest, before.collected_at <= after.collected_at
@@ -79,11 +83,12 @@ pub proof fn step(
   require advance.may_have_lapped or advance.bytes == after.newest - before.newest
 
   // A boundary that's found is a real one, and what's called one message has no other inside it.
-  claim if found is not none { line.is_last[after.newest] }
-  claim if found == :one_message {
+  claim if found is not none and not is_misled { line.is_last[after.newest] }
+  claim if found == :one_message and not is_misled {
     every n in first..after.newest { not line.is_last[n] }
   }
 
+  // Even a step that was misled leaves nothing false for the next to build on.
   claim bears_out(line, next, after, if found is none { first } else { after.newest + 1 })
 
   proof bytes_take_time(line.arrivals, line.timing, before.newest + 1, after.newest)

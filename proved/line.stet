@@ -65,18 +65,23 @@ pub spec fn Line.raises(self, notices: Notices, start: Int, end: Int) -> Bool {
   opaque
 
   @raises_pause(notices.pause, start, end)
+    and @keeps_response_time(start, end)
     and (notices.halfway or not @is_mark_due(@ring_size / 2, start, end))
     and (notices.end or not @is_mark_due(0, start, end))
 }
 
-// One pause notice stands for all those that were raised, and none waited past the response time.
+// One pause notice stands for all those that were raised.
 pub spec fn Line.raises_pause(self, is_raised: Bool, start: Int, end: Int) -> Bool {
   is_raised == (any n in 0..@arrivals.size { @is_pause_raised(n, start, end) })
-    and if @timing.response_time is some(limit) {
-      every n in 0..@arrivals.size {
-        if @is_pause_raised(n, start, end) { end - @notices[n] <= limit }
-      }
+}
+
+// Whether no pause notice that was collected at `end` had waited past the response time.
+pub spec fn Line.keeps_response_time(self, start: Int, end: Int) -> Bool {
+  if @timing.response_time is some(limit) {
+    every n in 0..@arrivals.size {
+      if @is_pause_raised(n, start, end) { end - @notices[n] <= limit }
     }
+  }
 }
 
 spec fn Line.is_pause_raised(self, n: Int, start: Int, end: Int) -> Bool {

@@ -42,7 +42,13 @@ spec fn extended(counts: [Size], times: Int, count: Size) -> [Size] {
   counts + range_list(0, times).map(_ => count)
 }
 
-proof fn observing_is_sound(before: Receiver, after: Receiver, advance: Advance, found: Contents?) {
+proof fn observing_is_sound(
+  before: Receiver,
+  after: Receiver,
+  advance: Advance,
+  trusts_response: Bool,
+  found: Contents?,
+) {
   spec timing = before.config.timing
 
   require before.is_sound(), after.truth.is_known
@@ -50,7 +56,7 @@ proof fn observing_is_sound(before: Receiver, after: Receiver, advance: Advance,
   require before.latest.started <= after.latest.started
   require advance == advance_between(before.latest, after.latest, before.ring_size, timing)
   require (after.framer, found)
-    == stepped(before.framer, before.latest, after.latest, advance, timing)
+    == stepped(before.framer, before.latest, after.latest, advance, timing, trusts_response)
   require after.has_observed(before, advance, found)
 
   claim after.is_sound(), after.extends(before)
@@ -63,6 +69,7 @@ proof fn observing_is_sound(before: Receiver, after: Receiver, advance: Advance,
     look_at(before.latest, before.truth),
     look_at(after.latest, after.truth),
     advance,
+    trusts_response,
     before.last_boundary,
   )
 
