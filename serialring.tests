@@ -257,6 +257,29 @@ test "only one message can be held at a time" {
   expect tasks.isolated(() => ask_while_holding()) fails tasks.StopReport { .. }
 }
 
+fn Rig.hold(edit self) -> Message {
+  event = @receiver.next() else panic("there's no event")
+  match take event {
+    :message(message) => message
+    :merged(messages) => messages
+    :lost(_) => panic("there's a loss")
+  }
+}
+
+fn confirm_with_another_receiver() -> Verdict {
+  var rig = Rig(), other = Rig()
+  rig.receive(["open"])
+  other.receive(["shut"])
+  message = rig.hold()
+  rig.receive(["x".repeat(16)])
+  other.receiver.confirm(edit other.uart, message)
+}
+
+test "a receiver doesn't vouch for a message that was overwritten in another's ring" {
+  sim.allow_panics(1)
+  expect tasks.isolated(() => confirm_with_another_receiver()) fails tasks.StopReport { .. }
+}
+
 fn use_another_uart(is_viewing: Bool) {
   var rig = Rig(), other = Simulator(8, timing)
   rig.receive(["a"])
