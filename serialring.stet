@@ -158,6 +158,9 @@ pub fn Receiver.next(edit self) -> Event? {
 pub fn Receiver.view(self, uart: any Uart, message: Message) -> View {
   from self, uart
 
+  // There's no answer for any message but the one that's being held.
+  claim @is_lending and @has_lent(message)
+
   // It shows just what was sent, unless the message is spoiled, and then `confirm` will say so.
   claim if @is_in_step(uart.truth()) and @has_lent(message) {
     @is_spoiled(uart.truth())
@@ -172,6 +175,9 @@ pub fn Receiver.view(self, uart: any Uart, message: Message) -> View {
 pub fn Receiver.confirm(edit self, edit uart: any Uart, take message: Message) -> Verdict {
   spec was = (old uart).truth()
   spec is_proper = (old self).is_in_step(was) and (old self).has_lent(old message)
+
+  // There's no answer for any message but the one that's being held.
+  claim old @is_lending and (old self).has_lent(message)
 
   // A spoiled message is never intact, and a rescued one always is.
   claim if is_proper and uart.truth().is_known and (old self).is_spoiled(was) {
