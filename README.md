@@ -159,8 +159,9 @@ long its messages are, so the limits in the table are yours to keep. It's a pani
 
 - The clock goes back, the position is outside the ring, or the ring changes size.
 - `next` is called before the last message is confirmed.
-- `view` is given another receiver's message that's too large for this ring. Other mix-ups between
-  receivers, or between UARTs of one size, aren't noticed.
+- `view` or `confirm` is given any message but the one that the receiver has lent. Two mix-ups can go
+  unnoticed, and make wrong bytes pass as intact: passing another UART whose ring is the same size,
+  and swapping two messages that are held at once and have the same size and place in their streams.
 - A receiver has counted 2^62 bytes, which takes 146 years at a byte a nanosecond.
 - `View.at` is given an index outside the message, or `byte_time` a baud of 0.
 - The simulator is given a ring, a timing or a slowdown that can't work, or runs past 146 years or

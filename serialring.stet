@@ -46,7 +46,9 @@ pub unique type Receiver {
   framer: Framer,
   backlog: Backlog,
   phase: Phase = :joining,
-  is_lending: Bool = false,
+
+  // The message that the program holds, from `next` until `confirm`.
+  held: Span? = none,
 
   // The rest is only for proofs. This is the last message that `next` returned.
   lent: ProofOnly<Entry?> = proof_only(none),
@@ -58,6 +60,7 @@ pub unique type Receiver {
 } where latest.position < ring_size
   claim @backlog.ring_size == @ring_size
   claim @latest.started + @config.timing.clock_tick <= @latest.finished
+  claim @held is none or @held == @lent?.span
   // Nothing gets in front of a message once it has been lent.
   claim if @lent is some(lent) {
     lent.span.end() <= (if @phase is :receiving(start) { start } else { @backlog.written })
@@ -139,13 +142,13 @@ pub fn Receiver.next(edit self) -> Event? {
   claim never allocates
   claim never frees
 
-  if @is_lending {
+  if @held is not none {
     panic("confirm each message before asking for the next event")
   }
 
   if @backlog.take_loss() is some(loss) { return :lost(loss) }
   entry = try @backlog.oldest()
-  @is_lending = true
+  @held = entry.span
   @lent = proof_only(entry)
   message = Message { span: entry.span }
   match entry.contents {
@@ -159,14 +162,15 @@ pub fn Receiver.view(self, uart: any Uart, message: Message) -> View {
   from self, uart
 
   // There's no answer for any message but the one that's being held.
-  claim @is_lending and @has_lent(message)
+  claim @held is not none and @has_lent(message)
 
   // It shows just what was sent, unless the message is spoiled, and then `confirm` will say so.
-  claim if @is_in_step(uart.truth()) and @has_lent(message) {
+  claim if @is_in_step(uart.truth()) {
     @is_spoiled(uart.truth())
       or result.bytes() == uart.truth().line.sent(@start_of(message), @end_of(message))
   }
 
+  @check_held(message.span)
   @backlog.view(uart.ring(), message.span)
 }
 
@@ -174,27 +178,25 @@ pub fn Receiver.view(self, uart: any Uart, message: Message) -> View {
 // the answer is `overwritten`, and the next event reports the loss.
 pub fn Receiver.confirm(edit self, edit uart: any Uart, take message: Message) -> Verdict {
   spec was = (old uart).truth()
-  spec is_proper = (old self).is_in_step(was) and (old self).has_lent(old message)
+  spec was_in_step = (old self).is_in_step(was)
 
   // There's no answer for any message but the one that's being held.
-  claim old @is_lending and (old self).has_lent(message)
+  claim (old @held) is not none and (old self).has_lent(message)
 
   // A spoiled message is never intact, and a rescued one always is.
-  claim if is_proper and uart.truth().is_known and (old self).is_spoiled(was) {
+  claim if was_in_step and uart.truth().is_known and (old self).is_spoiled(was) {
     result == :overwritten
   }
 
-  claim if (old self).has_lent(message) and (old @backlog).has_rescued(message.span) {
-    result == :intact
-  }
+  claim if (old @backlog).has_rescued(message.span) { result == :intact }
 
   // The oldest message is only refused if the count has come round to it.
-  claim if (old self).has_lent(message) and (old @backlog).oldest()?.span == message.span {
+  claim if (old @backlog).oldest()?.span == message.span {
     result == :intact or @backlog.written - message.span.start >= @ring_size
   }
 
   // Only an intact message counts as delivered, so `next` has to report any other as lost.
-  claim if is_proper and uart.truth().is_known {
+  claim if was_in_step and uart.truth().is_known {
     @delivered_to()
       == if result == :intact { (old self).end_of(message) } else { (old self).delivered_to() }
   }
@@ -206,18 +208,24 @@ pub fn Receiver.confirm(edit self, edit uart: any Uart, take message: Message) -
     if entry.is_rescued and entry.span != message.span { @backlog.has(entry) }
   }
 
-  claim if (old self).has_lent(message) { @has_kept_up(old self, was, uart.truth()) }
+  claim @has_kept_up(old self, was, uart.truth())
 
   Message { span } = take message
-  @is_lending = false
+  @check_held(span)
+  @held = none
   @catch_up(edit uart)
   has_survived = @backlog.release(span)
   spec released = self
   spec midway = uart.truth()
-  prove if (old self).has_lent(old message) { @has_kept_up(old self, was, midway) }
+  prove @has_kept_up(old self, was, midway)
   @rescue(edit uart)
   proof keeping_up_adds_up(old self, was, released, midway, self, uart.truth())
   if has_survived { :intact } else { :overwritten }
+}
+
+// Another receiver's message would be judged by this one's ring, and could pass as intact.
+fn Receiver.check_held(self, span: Span) {
+  if @held != span { panic("the message isn't the one that this receiver lent") }
 }
 
 fn Receiver.rescue(edit self, edit uart: any Uart) {
