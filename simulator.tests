@@ -79,3 +79,14 @@ test "the clock runs to the last instant, and no further" {
   expect time_after_longest_waits(16) == 1 << 62
   expect tasks.isolated(() => time_after_longest_waits(17)) fails tasks.StopReport { .. }
 }
+
+fn delay_notices(delay: Nanos) {
+  var uart = Simulator(4, Timing { ..timing, notice_delay: 7 })
+  uart.set_notice_delay(delay)
+}
+
+test "a notice can't be made later than the timing allows" {
+  sim.allow_panics(1)
+  expect delay_notices(7) succeeds
+  expect tasks.isolated(() => delay_notices(8)) fails tasks.StopReport { .. }
+}
