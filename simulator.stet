@@ -24,6 +24,8 @@ pub type Simulator {
   raised: Notices = Notices {},
   stalls: Deque<Nanos> = Deque(),
 } where memory.size >= 2
+  // A receiver relies on this to rule out a lap.
+  claim @notice_delay <= @timing.notice_delay
 
 pub fn Simulator.new(ring_size: Size, timing: Timing) -> Simulator {
   require ring_size >= 2, 0 < timing.byte_time < timing.pause_time <= timing.message_gap
