@@ -164,5 +164,5 @@ long its messages are, so the limits in the table are yours to keep. It's a pani
   and swapping two messages that are held at once and have the same size and place in their streams.
 - A receiver has counted 2^62 bytes, which takes 146 years at a byte a nanosecond.
 - `View.at` is given an index outside the message, or `byte_time` a baud of 0.
-- The simulator is given a ring, a timing or a slowdown that can't work, or runs past 146 years or
-  2^56 bytes.
+- The simulator is given a ring or a timing that can't work, or a slowdown or a notice delay that its
+  timing doesn't allow, or runs past 146 years or 2^56 bytes.

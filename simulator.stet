@@ -48,7 +48,10 @@ pub fn Simulator.send(edit self, message: [u8], delay: Nanos = 0, slowdown: Nano
 }
 
 // Sets how late the notices of later events are. At first they're as late as the timing allows.
-pub fn Simulator.set_notice_delay(edit self, delay: Nanos) { @notice_delay = delay }
+pub fn Simulator.set_notice_delay(edit self, delay: Nanos) {
+  if delay > @timing.notice_delay { panic("the timing doesn't allow a notice to be this late") }
+  @notice_delay = delay
+}
 
 // Holds the program up after each of its next few reads of the clock, the position or the notices,
 // as an interrupt would.
