@@ -131,6 +131,10 @@ pub fn Receiver.next(edit self) -> Event? {
     }
   }
 
+  // No message that's waiting is held back, even after a loss.
+  claim if result is none { @backlog.waiting().is_empty() }
+  claim @backlog.keeps_unharmed_of(old @backlog)
+
   // Only a report counts as one, and only one of a possible lap settles a lap.
   claim @is_after_loss() == ((old self).is_after_loss() or result is some(:lost(_)))
   claim every lap in old @backlog.laps {
@@ -168,6 +172,11 @@ pub fn Receiver.view(self, uart: any Uart, message: Message) -> View {
   claim if @is_in_step(uart.truth()) {
     @is_spoiled(uart.truth())
       or result.bytes() == uart.truth().line.sent(@start_of(message), @end_of(message))
+  }
+
+  // Whatever the hardware does, a rescued message shows the bytes that were copied.
+  claim every entry in @backlog.waiting() {
+    if entry.is_rescued and entry.span == message.span { result.bytes() == entry.copied }
   }
 
   @check_held(message.span)
