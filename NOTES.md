@@ -1,6 +1,13 @@
 # Notes
 
 ## Open questions
+- **Should rule 1 survive a broken `response_time`?** It doesn't today. If a sleeper is late, but
+  not so late that it loses its place, "hi" and "do not open" can be confirmed as "hido not " and
+  "open". That poll can look just like a prompt one. The alternative is to drop `response_time`, so
+  that a sleeper has to poll again to see the silence, needs longer gaps, and gets `:merged`.
+- **Should a receiver own its UART?** Each call is given one, and if it's another port's with a ring
+  of the same size, wrong bytes can pass as intact. Owning it would rule that out, but would change
+  every caller's code.
 - **What separates messages?** SPEC.md names no delimiter or length field, so a message is taken to
   be the bytes between two pauses. Its contents are never examined.
 - **What if a pause notice comes too late to place?** The bytes are good, but nothing says where to

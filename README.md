@@ -116,13 +116,15 @@ wherever they're interrupted. proved/session_laws.stet states them.
 
 They assume hardware that behaves as proved/truth.stet says, on a line that keeps its `Timing`. In
 particular, `response_time` has to be kept if it's given, and nothing else may collect the notices.
-They start from the moment that the receiver is made.
+They start from the moment that the receiver is made, and don't cover one that's made when a pause
+notice has already waited for longer than `response_time`.
 
 Whatever the hardware does:
 
 - A rescued message keeps its bytes and its turn until it's confirmed, and is then `:intact`.
 - A message that's waiting is only dropped or refused once the receiver's count has come round to
   its first byte. That count includes laps that couldn't be ruled out.
+- `next` only returns none if no message is waiting.
 - `poll`, `next`, `view` and `confirm` never allocate or free, unless your `Uart`'s methods do.
 - Every loop ends, no index is out of range and no sum overflows, in the simulator too. The
   package's own code only panics as listed below.
@@ -146,23 +148,30 @@ Your program's first release proves some of these claims again, which took 8 to 
 - The reasons that a loss gives, apart from a real lap's, and that a loss is the very next event
   after `:overwritten`. Random sessions with late polls, late notices and stalled reads are judged
   against what was really sent.
+- That a receiver which is joining or has lost its place resumes at a real boundary even if
+  `response_time` is broken. A boundary that's found without that promise is proved to be real, but
+  that the receiver does without it at those times is only tested.
+- That `byte_time` rounds down, so that the line is never faster than assumed.
 - That the simulator behaves as the proofs assume, in tests/truth.tests. Nothing checks that of your
   own `Uart`, and nothing has been run on real hardware.
 
 test/load.stet runs 30 million messages through the built code. Polling for a message, viewing it
-and confirming it took about 35 ns, or 50 ns with a rescue.
+and confirming it took about 35 ns, or 50 ns with a rescue. While `max_messages` are waiting, each new
+message also costs about 3 ns for every rescued one, so allow for that in `work` if the rescue area
+holds thousands.
 
 ## What's checked at run time
 
 `Receiver(…)` fails on settings that can't work. It doesn't know how quick your program is or how
-long its messages are, so the limits in the table are yours to keep. It's a panic if:
+long its messages are, so the limits in the table are yours to keep. It allocates all of
+`max_messages` and `rescue_size` at once, and the program stops if memory runs out. It's a panic if:
 
 - The clock goes back, the position is outside the ring, or the ring changes size.
 - `next` is called before the last message is confirmed.
-- `view` or `confirm` is given any message but the one that the receiver has lent. Two mix-ups can go
-  unnoticed, and make wrong bytes pass as intact: passing another UART whose ring is the same size,
-  and swapping two messages that are held at once and have the same size and place in their streams.
+- `view` or `confirm` is given any message but the one that the receiver has lent. Two mix-ups can
+  go unnoticed, and make wrong bytes pass as intact: passing another UART whose ring is the same
+  size, and swapping two messages that are held at once, with the same size and place in the stream.
 - A receiver has counted 2^62 bytes, which takes 146 years at a byte a nanosecond.
 - `View.at` is given an index outside the message, or `byte_time` a baud of 0.
-- The simulator is given a ring or a timing that can't work, or a slowdown or a notice delay that its
-  timing doesn't allow, or runs past 146 years or 2^56 bytes.
+- The simulator is given a ring or a timing that can't work, or a slowdown or a notice delay that
+  its timing doesn't allow, or runs past 146 years or 2^56 bytes.
