@@ -93,6 +93,7 @@ fn Session.read_and_judge(edit self, take message: Message, acts: [Act], is_sing
 
   var seen = List<u8>()
   for act in acts {
+    // Nothing that the program does meanwhile changes its account, or which message it holds.
     invariant @agrees(), @receiver.has_lent(message)
     invariant @is_reading(message, line, start, end), @has_read_truly(message, seen)
 
