@@ -156,9 +156,10 @@ Your program's first release proves some of these claims again, which took 8 to 
   own `Uart`, and nothing has been run on real hardware.
 
 test/load.stet runs 30 million messages through the built code. Polling for a message, viewing it
-and confirming it took about 35 ns, or 50 ns with a rescue. While `max_messages` are waiting, each new
-message also costs about 3 ns for every rescued one, so allow for that in `work` if the rescue area
-holds thousands.
+and confirming it took about 35 ns, or 50 ns with a rescue.
+
+While `max_messages` are waiting, each new message also costs about 3 ns for every rescued one, so
+allow for that in `work` if the rescue area holds thousands.
 
 ## What's checked at run time
 
