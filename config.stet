@@ -2,6 +2,9 @@
 
 import ./hardware { Nanos, Timing }
 
+// The byte that ends each message.
+pub data Delimiter { byte: u8 }
+
 pub data Config {
   timing: Timing,
 
@@ -14,6 +17,9 @@ pub data Config {
   // A message is rescued once this many more bytes would overrun it. Use the most that can arrive
   // from the start of one poll to the end of the next.
   rescue_margin: Size,
+
+  // Without one, messages end at pauses. With one, pauses mean nothing.
+  delimiter: Delimiter? = none,
 }
 
 pub table ConfigError | explanation: Str {

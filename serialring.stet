@@ -8,11 +8,12 @@ pub module
 must only panic explicitly
 must terminate
 
-part serialring_terms, proved/receiver_proof
+part serialring_search, serialring_terms, proved/receiver_proof
 
 import ./clues/framing { Contents, Framer }
 import ./clues/laps { Advance, advance_between }
 import ./clues/sample { Sample, check_clock, read_sample }
+import ./clues/search { Stretch, first_stretch }
 import ./config as configs
 import ./hardware { Truth, Uart }
 import ./proved/framing_laws { Look, bears_out, shows, stepped }
@@ -24,6 +25,7 @@ import ./storage/view as views
 
 pub type Config = configs.Config
 pub type ConfigError = configs.ConfigError
+pub type Delimiter = configs.Delimiter
 pub type Loss = losses.Loss
 pub type View = views.View
 
@@ -46,6 +48,9 @@ pub unique type Receiver {
   framer: Framer,
   backlog: Backlog,
   phase: Phase = :joining,
+
+  // The next byte to search for the delimiter, if there is one.
+  searched: ByteNumber,
 
   // The message that the program holds, from `next` until `confirm`.
   held: Span? = none,
@@ -93,6 +98,7 @@ pub fn Receiver.new(edit uart: any Uart, config: Config) -> Receiver fails Confi
     latest: first,
     framer: Framer(first, config.timing),
     backlog: Backlog(ring_size, first.position, config.max_messages, config.rescue_size),
+    searched: first.position,
     truth: proof_only(truth),
     counts: proof_only(extended([], first.position + 1, truth.counted)),
     last_boundary: proof_only(truth.counted),
@@ -288,6 +294,11 @@ fn Receiver.catch_up(edit self, edit uart: any Uart) {
   claim @has_kept_up(old self, (old uart).truth(), uart.truth())
   claim @has_only_polled_since(old self)
 
+  @take_sample(edit uart)
+  if @config.delimiter is some(delimiter) { @search(edit uart, delimiter.byte) }
+}
+
+fn Receiver.take_sample(edit self, edit uart: any Uart) {
   sample = read_sample(edit uart, @ring_size, @config.timing)
   @observe(sample, proof_only(uart.truth()))
 }
@@ -314,10 +325,15 @@ fn Receiver.observe(edit self, sample: Sample, truth: ProofOnly<Truth>) {
 
   // A program usually loses its place by being late, so its promise isn't used to find it again.
   trusts_response = @is_synchronized()
-  boundary = @framer.step(@latest, sample, advance, @config.timing, trusts_response)
+  boundary = if @config.delimiter is none {
+    @framer.step(@latest, sample, advance, @config.timing, trusts_response)
+  } else {
+    none
+  }
+
   @latest = sample
   if boundary is some(contents) {
-    @end_message(contents)
+    @end_message(@backlog.written, @backlog.written, contents)
     @last_boundary = proof_only(truth.counted)
   }
 
@@ -332,10 +348,17 @@ fn Receiver.count_bytes(edit self, advance: Advance) {
   if advance.may_have_lapped {
     @backlog.add_possible_lap()
     @phase = :skipping
+    @searched = @backlog.written
   }
 
-  if @phase == :joining and advance.bytes > 0 { @skip_to_boundary(Loss { joined_late: true }) }
   @backlog.advance(advance.bytes)
+  if @config.delimiter is none {
+    if @phase == :joining and advance.bytes > 0 { @skip_to_boundary(Loss { joined_late: true }) }
+  } else if @backlog.is_overrun(@searched) {
+    @searched = @backlog.written - @ring_size + 1
+    @skip_to_boundary(Loss { overrun: true })
+  }
+
   if @phase is :receiving(start) and @backlog.is_overrun(start) {
     @skip_to_boundary(Loss { overrun: true })
   }
@@ -348,12 +371,9 @@ fn Receiver.skip_to_boundary(edit self, loss: Loss) {
   @phase = :skipping
 }
 
-fn Receiver.end_message(edit self, contents: Contents) {
+fn Receiver.end_message(edit self, end: ByteNumber, next_start: ByteNumber, contents: Contents) {
   proved require if @phase is :receiving(start) { not @backlog.is_overrun(start) }
 
-  if @phase is :receiving(start) and start < @backlog.written {
-    @backlog.add_message(start, contents)
-  }
-
-  @phase = :receiving(@backlog.written)
+  if @phase is :receiving(start) and start < end { @backlog.add_message(start, end, contents) }
+  @phase = :receiving(next_start)
 }

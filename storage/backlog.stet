@@ -109,7 +109,7 @@ pub fn Backlog.advance(edit self, bytes: Size) {
 
 // How many more bytes it takes for the position to reach byte `start`. That byte is lost from then
 // on, since the hardware changes a slot before it counts it.
-fn Backlog.headroom(self, start: ByteNumber) -> Int { start + @ring_size - @written }
+pub fn Backlog.headroom(self, start: ByteNumber) -> Int { start + @ring_size - @written }
 
 pub fn Backlog.is_overrun(self, start: ByteNumber) -> Bool { @headroom(start) <= 0 }
 
@@ -125,14 +125,13 @@ pub fn Backlog.add_possible_lap(edit self) {
   @laps = proof_only(@laps + [start])
 }
 
-// Adds the bytes from `start` to the newest.
-pub fn Backlog.add_message(edit self, start: ByteNumber, contents: Contents) {
-  require 0 < @written - start < @ring_size
-  proved require @can_resume_at(start)
-  claim @can_resume_at(@written)
-  claim (old @entries).is_full() or @last_gap_start() == @written
+pub fn Backlog.add_message(edit self, start: ByteNumber, end: ByteNumber, contents: Contents) {
+  require start < end <= @written, @written - start < @ring_size
+  proved require @can_resume_at(start), every lap in @laps { lap < end }
+  claim @can_resume_at(end)
+  claim (old @entries).is_full() or @last_gap_start() == end
   claim every entry in @waiting() {
-    is_new = entry.span.start == start and entry.span.end() == @written
+    is_new = entry.span.start == start and entry.span.end() == end
     (old self).has(entry) or (is_new and entry.contents == contents and not entry.is_rescued)
   }
 
@@ -141,7 +140,7 @@ pub fn Backlog.add_message(edit self, start: ByteNumber, contents: Contents) {
     return
   }
 
-  span = Span { start, size: @written - start }
+  span = Span { start, size: end - start }
   loss_before = replace(edit @loss_at_end, Loss {})
   @entries.push(Entry { span, contents, loss_before })
 }
@@ -217,7 +216,7 @@ pub fn Backlog.view(self, ring: [u8], span: Span) -> View {
   }
 }
 
-fn Backlog.view_in_ring(self, ring: [u8], span: Span) -> View {
+pub fn Backlog.view_in_ring(self, ring: [u8], span: Span) -> View {
   from ring
   claim result.bytes() == bytes_at(ring, span), result.size() == span.size
 

@@ -1,7 +1,7 @@
 fn Backlog.receive(edit self, size: Size) -> Span {
   start = @written
   @advance(size)
-  @add_message(start, :one_message)
+  @add_message(start, @written, :one_message)
   Span { start, size }
 }
 

@@ -1,0 +1,210 @@
+// Examples of messages that end at a delimiter.
+
+import serialring { Config, Delimiter, Receiver }
+import ../hardware { Nanos, Timing, byte_time }
+import ../simulator { Simulator }
+
+const timing = Timing { byte_time: 1000, pause_time: 3000, message_gap: 10_000 }
+const newline = Delimiter { byte: '\n' }
+const usual = Config { timing, rescue_size: 0, rescue_margin: 0, delimiter: newline }
+const second = 1_000_000_000
+
+const joined_late = "the line was already busy"
+const overrun = "the ring was overrun"
+const possible_lap = "a lap may have been missed"
+
+type Program { uart: Simulator, receiver: Receiver }
+
+fn Program.new(ring_size: Size = 16, config: Config = usual) -> Program {
+  var uart = Simulator(ring_size, config.timing)
+  receiver = Receiver(edit uart, config)
+  var program = Program { uart, receiver }
+  if config.delimiter == newline { _ = program.receive_at_once("\n") }
+  program
+}
+
+fn Program.read_events(edit self) -> List<Text> {
+  var events = List<Text>()
+  while @receiver.next() is some(event) {
+    events.push(match take event {
+      :message(message) => {
+        text = @receiver.view(@uart, message).to_list().utf8_lossy()
+        if @receiver.confirm(edit @uart, message) == :intact { text } else { "rejected {text}" }
+      }
+      :merged(_messages) => panic("messages were merged")
+      :lost(loss) => "{loss}"
+    })
+  }
+
+  events
+}
+
+fn Program.poll_and_read(edit self) -> List<Text> {
+  @receiver.poll(edit @uart)
+  @read_events()
+}
+
+fn Program.wait_for_bytes(edit self, count: Size) {
+  total = @uart.bytes_received + count
+  while @uart.bytes_received < total { @uart.wait(timing.byte_time) }
+}
+
+// Polls after every byte, and reads each event at once.
+fn Program.receive(edit self, bytes: [u8]) -> List<Text> {
+  @uart.send(bytes)
+  var events = List<Text>()
+  for _ in bytes {
+    @wait_for_bytes(1)
+    events += @poll_and_read()
+  }
+
+  events
+}
+
+// Polls once, when all the bytes have arrived.
+fn Program.receive_at_once(edit self, bytes: [u8]) -> List<Text> {
+  @uart.send(bytes)
+  @wait_for_bytes(bytes.size)
+  @poll_and_read()
+}
+
+fn Program.expect_quiet_second(edit self) {
+  for _ in 0..100 {
+    @uart.wait(second / 100)
+    expect @poll_and_read().is_empty()
+  }
+}
+
+test "one poll finds several messages, and an unfinished one waits through a silence" {
+  var program = Program(64)
+  expect program.receive_at_once("one\n\ntwo\r\nthr") == ["one", "two\r"]
+  program.expect_quiet_second()
+  expect program.receive("ee\n") == ["three"]
+}
+
+test "a new receiver waits for a delimiter to arrive, and reports any other byte that it skips" {
+  skipped = each("lo", "")
+  var program = Program(16, Config { ..usual, delimiter: Delimiter { byte: 0 } })
+  expect program.uart.ring().all(byte => byte == 0)
+  program.expect_quiet_second()
+  expect not program.receiver.is_synchronized()
+  expected: List<Text> = if skipped.is_empty() { ["hi"] } else { [joined_late, "hi"] }
+  expect program.receive("{skipped}\0hi\0") == expected
+}
+
+test "a message can be two bytes shorter than the ring" {
+  var program = Program()
+  events = program.receive("abcdefghijklmn\nabcdefghijklmno\nok\n")
+  expect events == ["abcdefghijklmn", overrun, "ok"]
+}
+
+test "delivery resumes within the poll that finds an overrun" {
+  var program = Program()
+  program.uart.send("abcdefghijklm\nno\nok\n")
+  program.wait_for_bytes(10)
+  expect program.poll_and_read().is_empty()
+  program.wait_for_bytes(10)
+  expect program.poll_and_read() == [overrun, "no", "ok"]
+}
+
+test "after a lap, delivery resumes at the first delimiter that the position has moved over" {
+  var program = Program()
+  expect program.receive("hi\n") == ["hi"]
+  expect program.receive_at_once("one\ntwo\ndo not open\ngo\n") == [possible_lap, "go"]
+}
+
+test "after an exact lap, nothing in the ring is new" {
+  var program = Program()
+  expect program.receive_at_once("one\ntwo\n\ndo not ") == [possible_lap]
+  expect program.receive("open\ngo\n") == ["go"]
+}
+
+test "delimiters take no room in the rescue area or the queue" {
+  var program = Program(16, Config { ..usual, rescue_size: 6, rescue_margin: 4 })
+  program.uart.send("abc\ndef\n" + "\n".repeat(40))
+  for _ in 0..48 {
+    program.wait_for_bytes(1)
+    program.receiver.poll(edit program.uart)
+  }
+
+  expect program.read_events() == ["abc", "def"]
+}
+
+test "one poll can fill the queue" {
+  var program = Program(64, Config { ..usual, max_messages: 2 })
+  expect program.receive_at_once("a\n\nb\nc\n") == ["a", "b", "max_messages were already waiting"]
+  expect program.receive("d\n") == ["d"]
+}
+
+test "300 lines with no pause all come, on a timer or at every notice" {
+  sleeps = each(true, false)
+  gps = Timing {
+    byte_time: byte_time(115_200),
+    pause_time: 200_000,
+    message_gap: 200_000,
+    clock_tick: 1_000_000,
+  }
+
+  lines = List<Text>.filled_by(300, number => number.zero_pad(4).repeat(20))
+  var program = Program(256, Config { ..usual, timing: gps }), events = List<Text>()
+  program.uart.send(lines.join("\n") + "\n")
+  while not program.uart.is_finished() {
+    if sleeps { expect program.uart.wait_for_notice(second) }
+    program.uart.wait(if sleeps { 100_000 } else { 5_000_000 })
+    events += program.poll_and_read()
+  }
+
+  expect events == lines
+}
+
+// Polls once `early` has arrived, and is held up before it searches, while `late` arrives.
+fn Program.receive_during_search(
+  edit self,
+  early: Text,
+  late: Text,
+  silence: Nanos = 0,
+) -> List<Text> {
+  @uart.send(early + late)
+  @wait_for_bytes(early.size)
+  @uart.stall_reads([0, 0, 0, late.size * timing.byte_time + silence])
+  @poll_and_read()
+}
+
+test "a delimiter that's written over a message as it's searched doesn't split it" {
+  var program = Program()
+  expect program.receive_during_search("do not open\n", "0123456789\n") == [overrun, "0123456789"]
+}
+
+test "a message that turns into delimiters as it's searched is reported" {
+  var program = Program()
+  expect program.receive_during_search("a" + "\n".repeat(13), "\n\n\n") == [overrun]
+}
+
+test "a delimiter that's overwritten as it's searched doesn't join two messages" {
+  var program = Program()
+  expect program.receive_during_search("a\nbcd\nkept\n\n\n", "next..\n")
+    == [overrun, "kept", "next.."]
+}
+
+test "a search that's held up for a lap reports it" {
+  var program = Program()
+  expect program.receive_during_search("hi\n", "one\ntwo\ndo not open\ngo\n")
+    == [possible_lap, "go"]
+}
+
+test "a search that's held up through a silence loses nothing, and leaves nothing for later" {
+  var program = Program()
+  expect program.receive_during_search("one\n", "two\n", silence: second) == ["one", "two"]
+  expect not program.uart.wait_for_notice(second)
+}
+
+test "a delimiter that the position reaches as it's searched isn't believed" {
+  var program = Program()
+  expect program.receive_during_search("\nabcdefghijklm\n", "x") == [overrun]
+}
+
+test "once a delimiter has been found, the message after it outlives it" {
+  var program = Program()
+  expect program.receive("\n").is_empty()
+  expect program.receive_at_once("abcdefghijklmn\n") == ["abcdefghijklmn"]
+}
