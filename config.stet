@@ -3,7 +3,13 @@
 import ./hardware { Nanos, Timing }
 
 // The byte that ends each message.
-pub data Delimiter { byte: u8 }
+pub data Delimiter {
+  byte: u8,
+
+  // A promise that the line is between messages for as long as it takes to make the receiver.
+  // Otherwise all that comes before the first delimiter is skipped.
+  starts_between_messages: Bool = false,
+}
 
 pub data Config {
   timing: Timing,
@@ -38,6 +44,8 @@ const lap_too_short_advice = "a lap is too short to rule out: use a larger ring,
 ConfigError is Shown {
   fn text(self) -> Text { @explanation }
 }
+
+internal fn Config.promises_start(self) -> Bool { @delimiter?.starts_between_messages == true }
 
 pub fn Config.check(self, ring_size: Size) fails ConfigError {
   if ring_size < 2 { fail :ring_too_small }

@@ -47,7 +47,7 @@ pub unique type Receiver {
   latest: Sample,
   framer: Framer,
   backlog: Backlog,
-  phase: Phase = :joining,
+  phase: Phase,
 
   // The next byte to search for the delimiter, if there is one.
   searched: ByteNumber,
@@ -98,6 +98,7 @@ pub fn Receiver.new(edit uart: any Uart, config: Config) -> Receiver fails Confi
     latest: first,
     framer: Framer(first, config.timing),
     backlog: Backlog(ring_size, first.position, config.max_messages, config.rescue_size),
+    phase: if config.promises_start() { :receiving(first.position) } else { :joining },
     searched: first.position,
     truth: proof_only(truth),
     counts: proof_only(extended([], first.position + 1, truth.counted)),

@@ -5,7 +5,7 @@ import ../hardware { Nanos, Timing, byte_time }
 import ../simulator { Simulator }
 
 const timing = Timing { byte_time: 1000, pause_time: 3000, message_gap: 10_000 }
-const newline = Delimiter { byte: '\n' }
+const newline = Delimiter { byte: '\n', starts_between_messages: true }
 const usual = Config { timing, rescue_size: 0, rescue_margin: 0, delimiter: newline }
 const second = 1_000_000_000
 
@@ -18,9 +18,7 @@ type Program { uart: Simulator, receiver: Receiver }
 fn Program.new(ring_size: Size = 16, config: Config = usual) -> Program {
   var uart = Simulator(ring_size, config.timing)
   receiver = Receiver(edit uart, config)
-  var program = Program { uart, receiver }
-  if config.delimiter == newline { _ = program.receive_at_once("\n") }
-  program
+  Program { uart, receiver }
 }
 
 fn Program.read_events(edit self) -> List<Text> {
@@ -90,6 +88,16 @@ test "a new receiver waits for a delimiter to arrive, and reports any other byte
   expect not program.receiver.is_synchronized()
   expected: List<Text> = if skipped.is_empty() { ["hi"] } else { [joined_late, "hi"] }
   expect program.receive("{skipped}\0hi\0") == expected
+}
+
+test "a promised start is a boundary, wherever it is in the ring and whatever lies before it" {
+  earlier_bytes = each(0..20)
+  var program = Program()
+  program.uart.send("x".repeat(earlier_bytes))
+  program.wait_for_bytes(earlier_bytes)
+  program.receiver = Receiver(edit program.uart, usual)
+  expect program.receiver.is_synchronized()
+  expect program.receive("help\n") == ["help"]
 }
 
 test "a message can be two bytes shorter than the ring" {
