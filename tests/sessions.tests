@@ -2,7 +2,7 @@
 // judge knows nothing of how the receiver works.
 
 import random
-import serialring { Config, Loss, Message, Receiver }
+import serialring { Config, Delimiter, Loss, Message, Receiver }
 import ../hardware { Nanos, Timing }
 import ../simulator { Simulator }
 import ./probe { Probe }
@@ -16,6 +16,10 @@ type Session {
   // No byte value is used twice, so an overwritten byte can't pass for the right one.
   sent: List<List<u8>> = [],
   last_value: u8 = 0,
+
+  // Where each message ends in the stream.
+  ends: List<Int> = [],
+  stream_size: Int = 0,
 
   // The messages before this one have been delivered or reported lost.
   expected: Size = 0,
@@ -62,6 +66,8 @@ fn Session.new_message(edit self, size: Size) -> List<u8> {
   message = List.filled_by(size, index => u8(@last_value + 1 + index))
   @last_value += u8(size)
   @sent.push(message)
+  @stream_size += size
+  @ends.push(@stream_size)
   message
 }
 
@@ -72,12 +78,34 @@ fn Session.send_at_full_speed(edit self, size: Size) {
 
 fn Session.send(edit self, size: Size) {
   message = @new_message(size)
+  @send_burst(message)
+}
+
+fn Session.send_burst(edit self, bytes: [u8]) {
   slowdown = @rng.below(2) * @rng.below(@timing.pause_time - @timing.byte_time)
-  @probe.uart.send(message, delay: @rng.below(2) * @rng.below(500), slowdown: slowdown)
+  @probe.uart.send(bytes, delay: @rng.below(2) * @rng.below(500), slowdown: slowdown)
 }
 
 fn Session.send_many(edit self, longest: Size) {
   while @last_value + longest < 250 { @send(1 + @rng.below(longest)) }
+}
+
+// Ends each message with one or more zeros, and pauses anywhere.
+fn Session.send_many_delimited(edit self, longest: Size) {
+  var stream = List<u8>()
+  most_spare = sometimes(edit @rng, 2 * longest)
+  while @last_value + longest < 250 {
+    stream += @new_message(longest - sometimes(edit @rng, longest - 1))
+    delimiters = 1 + sometimes(edit @rng, most_spare)
+    stream.grow_by(delimiters, 0)
+    @stream_size += delimiters
+  }
+
+  longest_burst = 2 << @rng.below(10)
+  while not stream.is_empty() {
+    rest = stream.split_off(1 + @rng.below(min(longest_burst, stream.size)))
+    @send_burst(replace(edit stream, rest))
+  }
 }
 
 fn Session.wait(edit self, time: Nanos) {
@@ -162,7 +190,7 @@ fn Session.judge(edit self, seen: [u8], kind: Outcome) {
   @expected = last + 1
   @is_after_loss = false
   @outcomes.add(kind)
-  @judge_laps(@sent[..@expected].sum(sent => sent.size))
+  @judge_laps(@ends[last])
 }
 
 // A message that ends just before byte `end` has been delivered. The laps before it must have been
@@ -179,11 +207,17 @@ fn Session.finish(edit self) {
   expect @expected == @sent.size or @is_after_loss
 }
 
-fn careless_session(seed: Int) -> Set<Outcome> {
+// The same line, as it's described by a program that's wrong about its pauses.
+fn with_wrong_pauses(timing: Timing, edit rng: random.Rng) -> Timing {
+  Timing { pause_time, message_gap, .. } = random_timing(edit rng)
+  Timing { ..timing, pause_time, message_gap, response_time: rng.below(20) }
+}
+
+fn careless_session(seed: Int, has_delimiter: Bool) -> Set<Outcome> {
   var rng = random.new(seed)
   timing = random_timing(edit rng)
   ring_size = accepted_ring(2 + rng.below(40), timing)
-  config = Config {
+  var config = Config {
     timing,
     max_messages: 1 + rng.below(8),
     rescue_size: sometimes(edit rng, 30),
@@ -194,7 +228,15 @@ fn careless_session(seed: Int) -> Set<Outcome> {
   polls_per_read = 1 << rng.below(6)
   time_per_byte = sometimes(edit rng, 60)
   var session = Session(rng, ring_size, config)
-  session.send_many(1 + session.rng.below(ring_size + 2))
+  longest = 1 + session.rng.below(ring_size + 2)
+  if has_delimiter {
+    session.send_many_delimited(longest)
+    config.delimiter = Delimiter { byte: 0 }
+    config.timing = with_wrong_pauses(timing, edit session.rng)
+  } else {
+    session.send_many(longest)
+  }
+
   session.probe.uart.wait(sometimes(edit session.rng, 100))
   if session.rng.below(2) == 0 { session.add_stalls(2 * longest_wait) }
 
@@ -214,14 +256,33 @@ fn careless_session(seed: Int) -> Set<Outcome> {
 }
 
 test "however late the program is, nothing is wrong or silently missing" (seed: Int) {
-  _ = careless_session(seed)
+  _ = careless_session(seed, has_delimiter: false)
+}
+
+test "with a delimiter, nothing is wrong, merged or silently missing, whatever the pauses" (
+  seed: Int,
+) {
+  expect not careless_session(seed, has_delimiter: true).has(:merged)
 }
 
 test "careless sessions reach every outcome" {
   set_time_limit(120s)
   var outcomes = Set<Outcome>()
-  for seed in 0..1500 { outcomes.add_all(careless_session(seed)) }
+  for seed in 0..1500 {
+    outcomes.add_all(careless_session(seed, has_delimiter: false))
+  }
+
   expect outcomes == Set.of(Outcome.all)
+}
+
+test "careless sessions with a delimiter reach every other outcome" {
+  set_time_limit(120s)
+  var outcomes = Set<Outcome>()
+  for seed in 0..1000 {
+    outcomes.add_all(careless_session(seed, has_delimiter: true))
+  }
+
+  expect outcomes == Set.of(Outcome.all.filter(outcome => outcome != :merged))
 }
 
 type Absence = one_wait | short_waits | stalled_read
@@ -373,6 +434,12 @@ fn Session.take_turn(edit self, pace: Pace) {
   while (not pace.reads_late or @rng.below(32) == 0) and @handle_event() {}
 }
 
+fn least_margin(ring_size: Size, timing: Timing, lag: Int, sleeps: Bool) -> Size {
+  half_lap = ring_size * timing.byte_time / 2
+  margin_limit = if sleeps { half_lap + lag + timing.notice_delay } else { lag }
+  margin_limit / timing.byte_time + 1
+}
+
 // Each setting is the least that README.md allows, except that the ring may have bytes to spare.
 fn session_at_the_limits(seed: Int, sleeps: Bool, reads_late: Bool) {
   var rng = random.new(seed)
@@ -388,9 +455,7 @@ fn session_at_the_limits(seed: Int, sleeps: Bool, reads_late: Bool) {
   ring_size = accepted_ring(lap_limit / timing.byte_time + 2 + sometimes(edit rng, 20), timing)
   var config = Config { timing, max_messages: 1, rescue_size: 0, rescue_margin: 0 }
   if reads_late {
-    half_lap = ring_size * timing.byte_time / 2
-    margin_limit = if sleeps { half_lap + lag + timing.notice_delay } else { lag }
-    rescue_margin = margin_limit / timing.byte_time + 1
+    rescue_margin = least_margin(ring_size, timing, lag, sleeps)
     config = Config { timing, max_messages: 250, rescue_size: 250, rescue_margin }
   }
 
@@ -411,6 +476,47 @@ test "a program at the limits in README.md gets every message and no report" (se
 
 test "a sleeper loses nothing in a rare session where a message ends during a rescue" {
   session_at_the_limits(59_652, sleeps: true, reads_late: true)
+}
+
+// The ring, the queue and the margin are the least that README.md allows.
+fn delimited_session_at_the_limits(seed: Int, sleeps: Bool, reads_late: Bool) {
+  var rng = random.new(seed)
+  wait = 5 + short_or_long(edit rng)
+  work = sometimes(edit rng, if sleeps { wait / 2 } else { wait })
+  pace = Pace { sleeps, reads_late, wait, work }
+  timing = coarse_timing(edit rng)
+  lag = wait + work + 2 * timing.clock_tick
+  longest = 1 + rng.below(30)
+  least_ring = if sleeps {
+    2 * (longest + (lag + timing.notice_delay) / timing.byte_time + 1)
+  } else {
+    longest + 2 + lag / timing.byte_time + 1
+  }
+
+  ring_size = accepted_ring(least_ring, timing)
+
+  // No more bytes than this arrive between two turns, and a message takes at least two.
+  rescue_margin = least_margin(ring_size, timing, lag, sleeps)
+  config = Config {
+    timing,
+    max_messages: if reads_late { 250 } else { rescue_margin.ceil_div(2) },
+    rescue_size: if reads_late { 250 } else { 0 },
+    rescue_margin,
+    delimiter: Delimiter { byte: 0, starts_between_messages: true },
+  }
+
+  var session = Session(rng, ring_size, config)
+  session.send_many_delimited(longest)
+  while not session.probe.uart.is_finished() { session.take_turn(pace) }
+
+  // A sleeper only polls again if there's a notice to wake it.
+  if not sleeps or session.probe.uart.wait_for_notice(0) { session.take_turn(pace) }
+  while session.handle_event() {}
+  expect session.expected == session.sent.size and session.outcomes.keys() == [:intact]
+}
+
+test "a program at the limits for a delimiter gets every message and no report" (seed: Int) {
+  delimited_session_at_the_limits(seed, each(true, false), each(true, false))
 }
 
 // A sleeper whose receiver is made late, on a busy line whose notices nobody has collected.
