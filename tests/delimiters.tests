@@ -1,6 +1,7 @@
-// Examples of messages that end at a delimiter.
+// Messages that end at a delimiter: first examples, and then a comparison with a plain model.
 
-import serialring { Config, Delimiter, Receiver }
+import random
+import serialring { Config, Delimiter, Loss, Receiver }
 import ../hardware { Nanos, Timing, byte_time }
 import ../simulator { Simulator }
 
@@ -215,4 +216,66 @@ test "once a delimiter has been found, the message after it outlives it" {
   var program = Program()
   expect program.receive("\n").is_empty()
   expect program.receive_at_once("abcdefghijklmn\n") == ["abcdefghijklmn"]
+}
+
+// What a program should be told if it's never interrupted, and reads every event at once.
+type Model { ring_size: Size, max_messages: Size, is_new: Bool, arriving: List<u8>? }
+
+fn Model.poll(edit self, arrived: [u8]) -> List<Text> {
+  new_bytes = arrived.last_items(arrived.size % @ring_size)
+  var events = List<Text>(), loss = Loss {}, waiting = 0
+  if arrived.size >= @ring_size {
+    loss.possible_lap = true
+    @is_new = false
+  } else if @arriving is some(message) and message.size + arrived.size >= @ring_size {
+    loss.overrun = true
+  }
+
+  if loss != Loss {} { @arriving = none }
+  for byte in new_bytes {
+    if byte != '\n' {
+      if edit @arriving is some(message) { message.push(byte) }
+      if @arriving is none and @is_new { loss.joined_late = true }
+    } else if replace(edit @arriving, some(List<u8>())) is some(message) and message.size > 0 {
+      if waiting == @max_messages {
+        loss.queue_full = true
+      } else {
+        if loss != Loss {} { events.push("{replace(edit loss, Loss {})}") }
+        events.push(message.utf8_lossy())
+        waiting += 1
+      }
+    }
+
+    @is_new = false
+  }
+
+  if loss != Loss {} { events.push("{loss}") }
+  events
+}
+
+test "every poll gives just the events that the model does" (seed: Int) {
+  var rng = random.new(seed)
+  starts_between_messages = each(true, false)
+  ring_size = 2 + rng.below(16)
+  max_messages = 1 + rng.below(4)
+  delimiter = Delimiter { byte: '\n', starts_between_messages }
+  var program = Program(ring_size, Config { ..usual, max_messages, delimiter })
+  var model = Model { ring_size, max_messages, is_new: true, arriving: none }
+  if starts_between_messages { model.arriving = List<u8>() }
+
+  spacing = 2 + rng.below(ring_size)
+  stream = List<u8>.filled_by(300, _ => if rng.below(spacing) == 0 {
+    '\n'
+  } else {
+    '0' + u8(rng.below(10))
+  })
+
+  program.uart.send(stream)
+  longest_wait = 1 + rng.below(3 * ring_size)
+  while program.uart.bytes_received < stream.size {
+    arrived = stream[program.uart.bytes_received..].first_items(rng.below(longest_wait + 1))
+    program.wait_for_bytes(arrived.size)
+    expect program.poll_and_read() == model.poll(arrived)
+    expect program.receiver.is_synchronized() == (model.arriving is not none)
+  }
 }
