@@ -282,7 +282,8 @@ fn Receiver.try_one_rescue(edit self, edit uart: any Uart) -> Bool {
   true
 }
 
-fn Receiver.catch_up(edit self, edit uart: any Uart) {
+// This and end_message are inline, or a receiver with no delimiter would be a tenth slower.
+inline fn Receiver.catch_up(edit self, edit uart: any Uart) {
   claim if (old self).is_in_step((old uart).truth()) and uart.truth().is_known {
     @truth.counted >= (old uart).truth().arrived
   }
@@ -372,7 +373,12 @@ fn Receiver.skip_to_boundary(edit self, loss: Loss) {
   @phase = :skipping
 }
 
-fn Receiver.end_message(edit self, end: ByteNumber, next_start: ByteNumber, contents: Contents) {
+inline fn Receiver.end_message(
+  edit self,
+  end: ByteNumber,
+  next_start: ByteNumber,
+  contents: Contents,
+) {
   proved require if @phase is :receiving(start) { not @backlog.is_overrun(start) }
 
   if @phase is :receiving(start) and start < end { @backlog.add_message(start, end, contents) }
