@@ -42,7 +42,7 @@ pub spec fn bears_out(line: Line, framer: Framer, look: Look, first: Int) -> Boo
 }
 
 pub proof fn start(line: Line, look: Look) {
-  require line.keeps_timing(), shows(line, look)
+  require line.delimiter is none, line.keeps_timing(), shows(line, look)
   claim bears_out(line, Framer(look.sample, line.timing), look, look.newest + 1)
 }
 
@@ -74,7 +74,7 @@ pub proof fn step(
   spec is_misled =
     trusts_response and not line.keeps_response_time(before.collected_at, after.collected_at)
 
-  require line.keeps_timing(), shows(line, before), shows(line, after)
+  require line.delimiter is none, line.keeps_timing(), shows(line, before), shows(line, after)
   require before.newest <= after.newest, before.collected_at <= after.collected_at
   require before.sample.started <= after.sample.started
   require line.raises_pause(after.sample.notices.pause, before.collected_at, after.collected_at)

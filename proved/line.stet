@@ -11,6 +11,11 @@ pub data Line {
   arrivals: List<Int>,
   is_last: List<Bool>,
   notices: List<Int>,
+
+  // If messages end at a delimiter, nothing is assumed about pauses or their notices. The first
+  // message may then begin at a promised start.
+  delimiter: u8? = none,
+  promised_start: Size? = none,
 }
   where ring_size >= 2
     and bytes.size == arrivals.size
@@ -25,7 +30,11 @@ pub spec fn Line.empty() -> Line {
 pub spec fn Line.keeps_timing(self) -> Bool {
   opaque
 
-  keeps_line_speed(@arrivals, @timing) and every n in 0..@arrivals.size {
+  keeps_line_speed(@arrivals, @timing) and if @delimiter is none { @keeps_pauses() }
+}
+
+spec fn Line.keeps_pauses(self) -> Bool {
+  every n in 0..@arrivals.size {
     if @is_last[n] {
       @arrivals[n] <= @notices[n] <= @arrivals[n] + @timing.pause_time + @timing.notice_delay
         and (n + 1 == @arrivals.size or @arrivals[n + 1] - @arrivals[n] >= @timing.message_gap)
@@ -35,11 +44,47 @@ pub spec fn Line.keeps_timing(self) -> Bool {
   }
 }
 
-// Whether a message ends just before byte n.
-pub spec fn Line.is_boundary(self, n: Int) -> Bool { 0 < n <= @is_last.size and @is_last[n - 1] }
+pub spec fn Line.is_delimiter(self, n: Int) -> Bool {
+  0 <= n < @bytes.size and @delimiter == @bytes[n]
+}
 
-// Whether the bytes from `start` to `end` are whole messages, and just one if `is_single`.
+pub spec fn Line.has_no_delimiter(self, start: Int, end: Int) -> Bool {
+  opaque
+
+  every n in start..end { not @is_delimiter(n) }
+}
+
+// Whether nothing but delimiters lies from `start` to `end`. Without a delimiter, they're equal.
+pub spec fn Line.is_blank(self, start: Int, end: Int) -> Bool {
+  start == end or (start < end and @delimiter is not none and @has_only_delimiters(start, end))
+}
+
+pub spec fn Line.has_only_delimiters(self, start: Int, end: Int) -> Bool {
+  opaque
+
+  every n in start..end { @is_delimiter(n) }
+}
+
+// Whether a message may begin at byte n.
+pub spec fn Line.is_boundary(self, n: Int) -> Bool {
+  if @delimiter is not none {
+    return @is_delimiter(n - 1) or (@promised_start is some(start) and start == n)
+  }
+
+  0 < n <= @is_last.size and @is_last[n - 1]
+}
+
+// Whether the bytes from `start` to `end` are whole messages, and just one if `is_single`. With a
+// delimiter, it has to be just one.
 pub spec fn Line.has_messages(self, start: Int, end: Int, is_single: Bool) -> Bool {
+  if @delimiter is not none {
+    return is_single
+      and start < end
+      and @is_boundary(start)
+      and @has_no_delimiter(start, end)
+      and @is_delimiter(end)
+  }
+
   start < end
     and @is_boundary(start)
     and @is_boundary(end)
@@ -64,8 +109,9 @@ pub spec fn Line.has_count_between(self, count: Int, start: Int, end: Int) -> Bo
 pub spec fn Line.raises(self, notices: Notices, start: Int, end: Int) -> Bool {
   opaque
 
-  @raises_pause(notices.pause, start, end)
-    and @keeps_response_time(start, end)
+  (if @delimiter is none {
+    @raises_pause(notices.pause, start, end) and @keeps_response_time(start, end)
+  })
     and (notices.halfway or not @is_mark_due(@ring_size / 2, start, end))
     and (notices.end or not @is_mark_due(0, start, end))
 }

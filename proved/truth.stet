@@ -56,7 +56,17 @@ pub spec fn Truth.follows_wait(self, was: Truth) -> Bool {
 
 // The clock was read at some point during the call, and was up to a tick behind.
 pub spec fn Truth.follows_clock(self, was: Truth, reading: Int) -> Bool {
-  @follows_wait(was) and if @is_known { was.time - @line.timing.clock_tick <= reading <= @time }
+  @follows_wait(was)
+    and if @is_known {
+      was.time - @line.timing.clock_tick <= reading <= @time
+        and if @line.delimiter is not none { was.has_nothing_early() }
+    }
+}
+
+// The bytes that are said to have arrived did so by `time`. A search for delimiters relies on this
+// when it goes by the clock alone.
+pub spec fn Truth.has_nothing_early(self) -> Bool {
+  0 < @arrived <= @line.arrivals.size and @line.arrivals[@arrived - 1] <= @time
 }
 
 // The position was read at some point during the call.

@@ -64,6 +64,14 @@ test "the simulator behaves as the proofs assume" (seed: Int) {
   }
 
   var uart = Simulator(2 + rng.below(8), timing), truth = send_messages(edit uart, timing, edit rng)
+
+  // With a delimiter, it doesn't matter that every promise about pauses is broken.
+  has_delimiter = each(false, true)
+  if has_delimiter {
+    truth.line.delimiter = 0
+    truth.line.timing = Timing { ..timing, pause_time: 11, message_gap: 1000, response_time: 0 }
+  }
+
   claim truth.line.keeps_timing()
 
   while not uart.is_finished() {
