@@ -1,6 +1,6 @@
 // A receiver's settings, and the check that they make sense.
 
-import ./hardware { Nanos, Timing }
+import ./hardware { Line, Nanos, Timing, Truth }
 
 // The byte that ends each message.
 pub data Delimiter {
@@ -61,4 +61,18 @@ pub fn Config.check(self, ring_size: Size) fails ConfigError {
   // longer than those. A lap has one interval fewer than it has bytes.
   blind_time = @timing.clock_tick + @timing.notice_delay
   if @timing.time_for(ring_size) <= 2 * blind_time { fail :lap_too_short }
+}
+
+// All that the proofs assume of the settings, given how things stand as the receiver is made.
+internal spec fn Config.is_true_to(self, truth: Truth) -> Bool {
+  truth.keeps(@timing_assumed_of(truth.line))
+    and truth.line.delimiter == @delimiter?.byte
+    and truth.line.promised_start == if @promises_start() { truth.counted } else { none }
+}
+
+// With a delimiter, the line's pause time, message gap and response time can be anything.
+internal spec fn Config.timing_assumed_of(self, line: Line) -> Timing {
+  if @delimiter is none { return @timing }
+  Timing { byte_time, notice_delay, clock_tick, .. } = @timing
+  Timing { ..line.timing, byte_time, notice_delay, clock_tick }
 }

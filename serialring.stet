@@ -8,7 +8,7 @@ pub module
 must only panic explicitly
 must terminate
 
-part serialring_search, serialring_terms, proved/receiver_proof
+part serialring_search, serialring_terms, proved/receiver_proof, proved/search_proof
 
 import ./clues/framing { Contents, Framer }
 import ./clues/laps { Advance, advance_between }
@@ -18,7 +18,7 @@ import ./config as configs
 import ./hardware { Truth, Uart }
 import ./proved/framing_laws { Look, bears_out, shows, stepped }
 import ./proved/lap_laws
-import ./proved/line { slot_after }
+import ./proved/line { bytes_take_time, slot_after }
 import ./storage/backlog { Backlog, ByteNumber, Entry, Span, bytes_at }
 import ./storage/loss as losses
 import ./storage/view as views
@@ -62,28 +62,34 @@ pub unique type Receiver {
   truth: ProofOnly<Truth>,
   counts: ProofOnly<List<Size>>,
   last_boundary: ProofOnly<Size>,
+
+  // Where the delimiters in front of the arriving message begin.
+  padded_start: ProofOnly<ByteNumber>,
 } where latest.position < ring_size
   claim @backlog.ring_size == @ring_size
   claim @latest.started + @config.timing.clock_tick <= @latest.finished
   claim @held is none or @held == @lent?.span
+  claim @searched <= @backlog.written, every lap in @backlog.laps { lap < @searched }
+  claim not @backlog.is_overrun(@pending_from())
   // Nothing gets in front of a message once it has been lent.
   claim if @lent is some(lent) {
-    lent.span.end() <= (if @phase is :receiving(start) { start } else { @backlog.written })
+    lent.span.end() <= @pending_from()
       and (every entry in @backlog.waiting() { lent.span.start <= entry.span.start })
       and every lap in @backlog.laps { lent.span.end() <= lap }
   }
   // Wherever the next message begins, nothing before it is silently missing.
   claim match @phase {
-    :joining => @backlog.can_resume_at(@backlog.written)
-    :skipping => @backlog.ends_in_loss()
-    :receiving(start) => start <= @backlog.written and @backlog.can_resume_at(start)
+    :joining => @backlog.can_resume_at(@examined())
+    :skipping => @backlog.ends_in_loss() and @backlog.last_gap_start() <= @examined()
+    :receiving(start) =>
+      @padded_start <= start <= @examined() and @backlog.can_resume_at(@padded_start)
   }
 
 // The hardware may be running already. Every later call has to be given the same `uart`, and
 // nothing else may collect its notices.
 pub fn Receiver.new(edit uart: any Uart, config: Config) -> Receiver fails ConfigError {
   // The other calls' claims about the line hold from here on, while the hardware is honest.
-  claim if succeeds and uart.truth().keeps(config.timing) { result.is_in_step(uart.truth()) }
+  claim if succeeds and config.is_true_to(uart.truth()) { result.is_in_step(uart.truth()) }
 
   ring_size = uart.ring().size
   config.check(ring_size)
@@ -91,7 +97,10 @@ pub fn Receiver.new(edit uart: any Uart, config: Config) -> Receiver fails Confi
   spec truth = uart.truth()
 
   // This starts the induction that `observe` continues.
-  proof if truth.keeps(config.timing) { framing_laws.start(truth.line, look_at(first, truth)) }
+  proof if config.is_true_to(truth) and config.delimiter is none {
+    framing_laws.start(truth.line, look_at(first, truth))
+  }
+
   Receiver {
     config,
     ring_size,
@@ -103,6 +112,7 @@ pub fn Receiver.new(edit uart: any Uart, config: Config) -> Receiver fails Confi
     truth: proof_only(truth),
     counts: proof_only(extended([], first.position + 1, truth.counted)),
     last_boundary: proof_only(truth.counted),
+    padded_start: proof_only(first.position),
   }
 }
 
@@ -288,19 +298,27 @@ inline fn Receiver.catch_up(edit self, edit uart: any Uart) {
     @truth.counted >= (old uart).truth().arrived
   }
 
-  claim every entry in @backlog.waiting() {
-    if entry.is_rescued { (old @backlog).has(entry) }
-  }
-
-  claim @backlog.keeps_unharmed_of(old @backlog)
   claim @has_kept_up(old self, (old uart).truth(), uart.truth())
-  claim @has_only_polled_since(old self)
+  claim @has_only_looked_since(old self)
 
   @take_sample(edit uart)
-  if @config.delimiter is some(delimiter) { @search(edit uart, delimiter.byte) }
+  if @config.delimiter is some(delimiter) {
+    spec sampled = self
+    spec midway = uart.truth()
+    @search(edit uart, delimiter.byte)
+    proof keeping_up_adds_up(old self, (old uart).truth(), sampled, midway, self, uart.truth())
+    proof looking_adds_up(old self, sampled, self)
+  }
 }
 
 fn Receiver.take_sample(edit self, edit uart: any Uart) {
+  claim if (old self).is_in_step((old uart).truth()) and uart.truth().is_known {
+    @truth.counted >= (old uart).truth().arrived
+  }
+
+  claim @has_kept_up(old self, (old uart).truth(), uart.truth())
+  claim @has_only_looked_since(old self), @keeps_search_of(old self)
+
   sample = read_sample(edit uart, @ring_size, @config.timing)
   @observe(sample, proof_only(uart.truth()))
 }
@@ -312,13 +330,8 @@ fn Receiver.observe(edit self, sample: Sample, truth: ProofOnly<Truth>) {
   proved require sample.started + @config.timing.clock_tick <= sample.finished
   claim @truth == truth
   claim if is_honest { @is_sound() and @extends(old self) }
-  claim every entry in @backlog.waiting() {
-    if entry.is_rescued { (old @backlog).has(entry) }
-  }
-
-  claim @backlog.keeps_unharmed_of(old @backlog)
   claim if is_honest { @owes_reports_since(old self) }
-  claim @has_only_polled_since(old self)
+  claim @has_only_looked_since(old self), @keeps_search_of(old self)
   claim never allocates
 
   check_clock(@latest.finished - @config.timing.clock_tick, sample.started)
@@ -347,23 +360,27 @@ fn Receiver.observe(edit self, sample: Sample, truth: ProofOnly<Truth>) {
 }
 
 fn Receiver.count_bytes(edit self, advance: Advance) {
+  require advance.bytes < @ring_size
+
   if advance.may_have_lapped {
     @backlog.add_possible_lap()
     @phase = :skipping
     @searched = @backlog.written
   }
 
-  @backlog.advance(advance.bytes)
   if @config.delimiter is none {
     if @phase == :joining and advance.bytes > 0 { @skip_to_boundary(Loss { joined_late: true }) }
-  } else if @backlog.is_overrun(@searched) {
-    @searched = @backlog.written - @ring_size + 1
+  } else if advance.bytes >= @backlog.headroom(@searched) {
+    // The search goes on from the oldest byte that's left.
+    @skip_to_boundary(Loss { overrun: true })
+    @searched += advance.bytes - @backlog.headroom(@searched) + 1
+  }
+
+  if @phase is :receiving(start) and advance.bytes >= @backlog.headroom(start) {
     @skip_to_boundary(Loss { overrun: true })
   }
 
-  if @phase is :receiving(start) and @backlog.is_overrun(start) {
-    @skip_to_boundary(Loss { overrun: true })
-  }
+  @backlog.advance(advance.bytes)
 }
 
 fn Receiver.skip_to_boundary(edit self, loss: Loss) {
@@ -373,14 +390,21 @@ fn Receiver.skip_to_boundary(edit self, loss: Loss) {
   @phase = :skipping
 }
 
+// Any bytes from `end` to `next_start` are delimiters.
 inline fn Receiver.end_message(
   edit self,
   end: ByteNumber,
   next_start: ByteNumber,
   contents: Contents,
 ) {
-  proved require if @phase is :receiving(start) { not @backlog.is_overrun(start) }
+  proved require @examined() <= end <= next_start <= @backlog.written
+  proved require if @phase == :joining { end == @examined() }
 
-  if @phase is :receiving(start) and start < end { @backlog.add_message(start, end, contents) }
+  if @phase is :receiving(start) and start < end {
+    @backlog.add_message(start, end, contents, @padded_start)
+  }
+
+  @padded_start = proof_only(if @phase == :receiving(end) { @padded_start } else { end })
   @phase = :receiving(next_start)
+  @searched = next_start
 }

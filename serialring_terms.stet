@@ -1,11 +1,11 @@
 // The words that the receiver's claims use. None of this is ever run.
 //
 // The backlog counts a possible lap as one lap, so its numbers for bytes drift from the line's.
-// `count_at` turns the one into the other, and all the other terms here use the line's.
+// `count_at` turns the one into the other, and the terms that callers see use the line's.
 
 part of serialring
 
-// How many bytes had really arrived at the sample where the backlog had counted `number`.
+// How many bytes had really arrived by the time that the backlog had counted `number`.
 spec fn Receiver.count_at(self, number: Int) -> Size { @counts.get(number) else 0 }
 
 // Whether the receiver has seen every read of the hardware that led up to `truth`.
@@ -32,16 +32,24 @@ internal spec fn Receiver.is_spoiled(self, truth: Truth) -> Bool {
 internal spec fn Receiver.delivered_to(self) -> Size { @count_at(@backlog.released_to) }
 internal spec fn Receiver.is_after_loss(self) -> Bool { @backlog.is_after_loss }
 
-// Whether every byte before `start` has been delivered or reported lost, and none from there on has
-// been delivered.
+// Whether every byte before `start` is a delimiter or has been delivered or reported lost, and none
+// from there on has been delivered.
 internal spec fn Receiver.has_accounted_up_to(self, start: Int) -> Bool {
-  @delivered_to() == start or (@delivered_to() < start and @is_after_loss())
+  @truth.line.is_blank(@delivered_to(), start) or (@delivered_to() < start and @is_after_loss())
 }
 
-// Where the message that's arriving began. If that isn't known, it's the end of what has arrived.
-internal spec fn Receiver.arriving_from(self) -> Size {
-  if @phase is :receiving(start) { @count_at(start) } else { @truth.counted }
+// How far the receiver has looked for boundaries, in the backlog's numbers.
+spec fn Receiver.examined(self) -> ByteNumber {
+  if @config.delimiter is none { @backlog.written } else { @searched }
 }
+
+// Where the message that's arriving began, in the backlog's numbers and then in the line's. If that
+// isn't known, it's the end of what has been examined.
+spec fn Receiver.pending_from(self) -> ByteNumber {
+  if @phase is :receiving(start) { start } else { @examined() }
+}
+
+internal spec fn Receiver.arriving_from(self) -> Size { @count_at(@pending_from()) }
 
 // Whether a report is waiting for a possible lap that began at byte `lap`.
 internal spec fn Receiver.owes_report(self, lap: Int) -> Bool {
@@ -94,11 +102,28 @@ spec fn Receiver.has_only_polled_since(self, before: Receiver) -> Bool {
     }
 }
 
+// It has only polled since `before`, and has rescued nothing and dropped nothing unharmed.
+spec fn Receiver.has_only_looked_since(self, before: Receiver) -> Bool {
+  @has_only_polled_since(before)
+    and @backlog.keeps_unharmed_of(before.backlog)
+    and every entry in @backlog.waiting() {
+      if entry.is_rescued { before.backlog.has(entry) }
+    }
+}
+
+// The search is where it was, unless a loss has moved it on.
+spec fn Receiver.keeps_search_of(self, before: Receiver) -> Bool {
+  if @config.delimiter is not none {
+    @searched == before.searched or (@searched > before.searched and @phase == :skipping)
+  }
+}
+
 // Whether all that the receiver believes was true at its latest sample.
 spec fn Receiver.is_sound(self) -> Bool {
   @truth.is_known
     and @truth.line.keeps_timing()
-    and @truth.line.timing == @config.timing
+    and @truth.line.timing == @config.timing_assumed_of(@truth.line)
+    and @truth.line.delimiter == @config.delimiter?.byte
     and @truth.line.ring_size == @ring_size
     and @has_true_clues()
     and @has_true_counts()
@@ -115,13 +140,16 @@ spec fn Receiver.has_true_clues(self) -> Bool {
   @truth.counted > 0
     and @latest.position == @truth.counted % @ring_size
     and shows(@truth.line, look_at(@latest, @truth))
-    and bears_out(@truth.line, @framer, look_at(@latest, @truth), @last_boundary)
+    and if @config.delimiter is none {
+      bears_out(@truth.line, @framer, look_at(@latest, @truth), @last_boundary)
+    }
 }
 
 spec fn Receiver.has_true_counts(self) -> Bool {
   @latest.position == @backlog.written % @ring_size
     and @counts.size == @backlog.written + 1
     and @count_at(@backlog.written) == @truth.counted
+    and (every number in @examined()..@counts.size { @is_counted_exactly(number) })
     and every later in 0..@counts.size {
       every earlier in 0..later { @counts[earlier] <= @counts[later] }
     }
@@ -129,9 +157,14 @@ spec fn Receiver.has_true_counts(self) -> Bool {
 
 spec fn Receiver.has_true_phase(self) -> Bool {
   if @phase is :receiving(start) {
-    @count_at(start) == @last_boundary
-      and @truth.line.is_boundary(@last_boundary)
+    @truth.line.is_boundary(@count_at(start))
+      and @truth.line.is_blank(@count_at(@padded_start), @count_at(start))
       and @is_counted_exactly(start)
+      and if @config.delimiter is none {
+        @count_at(start) == @last_boundary
+      } else {
+        @truth.line.has_no_delimiter(@count_at(start), @count_at(@searched))
+      }
   }
 }
 
@@ -144,9 +177,21 @@ spec fn Receiver.is_true(self, entry: Entry) -> Bool {
   start = @count_at(entry.span.start)
   end = @count_at(entry.span.end())
   end - start == entry.span.size
+    and entry.padded_start <= entry.span.start
     and @truth.line.has_messages(start, end, entry.contents == :one_message)
+    and @truth.line.is_blank(@count_at(entry.padded_start), start)
     and (@backlog.is_overrun(entry.span.start) or @is_counted_exactly(entry.span.start))
     and if entry.is_rescued { entry.copied == @truth.line.sent(start, end) }
+}
+
+// Whether the line really has this stretch at `start`, apart from any of it that has been skipped.
+spec fn Receiver.is_true_stretch(self, start: Int, stretch: Stretch) -> Bool {
+  end = start + stretch.size
+  first_delimiter = @count_at(max(start + stretch.others, @searched))
+  if @searched < end {
+    @truth.line.has_no_delimiter(@count_at(@searched), first_delimiter)
+      and @truth.line.has_only_delimiters(first_delimiter, @count_at(end))
+  }
 }
 
 // What every call keeps, from one sound state to the next.

@@ -26,7 +26,7 @@ pub fn read_sample(edit uart: any Uart, ring_size: Size, timing: Timing) -> Samp
   claim result.position < ring_size, result.started + timing.clock_tick <= result.finished
   claim if uart.truth().is_known {
     uart.truth().is_after((old uart).truth())
-      and if uart.truth().line.timing == timing {
+      and if uart.truth().line.timing.clock_tick == timing.clock_tick {
         result.is_true_to((old uart).truth(), uart.truth())
       }
   }

@@ -10,36 +10,54 @@ spec fn Receiver.has_observed(self, before: Receiver, advance: Advance, found: C
     and @lent == before.lent
     and @backlog.written == before.backlog.written + advance.bytes + lap
     and @counts == extended(before.counts, advance.bytes + lap, @truth.counted)
+    and @examined()
+      >= (if advance.may_have_lapped { before.backlog.written + lap } else { before.examined() })
     and @last_boundary == (if found is none { before.last_boundary } else { @truth.counted })
     and (if @phase is :receiving(start) {
       if found is none {
-        @phase == before.phase and not @backlog.is_overrun(start)
+        @phase == before.phase
+          and @padded_start == before.padded_start
+          and @searched == before.searched
       } else {
         start == @backlog.written
+          and (@padded_start == start
+            or (@phase == before.phase and @padded_start == before.padded_start))
       }
     })
     and every entry in @backlog.waiting() {
-      before.backlog.has(entry) or @has_just_ended(entry, before.phase, found)
+      before.backlog.has(entry) or @has_just_ended(entry, before, found)
     }
 }
 
-spec fn Receiver.has_just_ended(self, entry: Entry, phase: Phase, found: Contents?) -> Bool {
-  phase == :receiving(entry.span.start)
+spec fn Receiver.has_just_ended(self, entry: Entry, before: Receiver, found: Contents?) -> Bool {
+  before.was_receiving(entry)
     and entry.span.end() == @backlog.written
     and entry.span.size < @ring_size
     and found == entry.contents
+}
+
+spec fn Receiver.was_receiving(self, entry: Entry) -> Bool {
+  @phase == :receiving(entry.span.start)
+    and entry.padded_start == @padded_start
     and not entry.is_rescued
 }
 
+// The new counts rise by one to end at `count`, but none is less than the last of the old ones.
 spec fn extended(counts: [Size], times: Int, count: Size) -> [Size] {
   opaque
 
   claim result.size == counts.size + max(times, 0)
   claim every n in 0..result.size {
-    result[n] == if n < counts.size { counts[n] } else { count }
+    result[n]
+      == if n < counts.size {
+        counts[n]
+      } else {
+        max(count - (result.size - 1 - n), counts.last() else 0)
+      }
   }
 
-  counts + range_list(0, times).map(_ => count)
+  counts + range_list(0, times)
+    .map(n => Size.of(max(count - (times - 1 - n), counts.last() else 0)) else 0)
 }
 
 proof fn observing_is_sound(
@@ -55,23 +73,30 @@ proof fn observing_is_sound(
   require after.latest.is_true_to(before.truth, after.truth)
   require before.latest.started <= after.latest.started
   require advance == advance_between(before.latest, after.latest, before.ring_size, timing)
-  require (after.framer, found)
-    == stepped(before.framer, before.latest, after.latest, advance, timing, trusts_response)
+  require if before.config.delimiter is none {
+    (after.framer, found)
+      == stepped(before.framer, before.latest, after.latest, advance, timing, trusts_response)
+  } else {
+    found is none
+  }
+
   require after.has_observed(before, advance, found)
 
   claim after.is_sound(), after.extends(before)
   claim advance.may_have_lapped or after.truth.laps == before.truth.laps
 
   lap_laws.advance_is_true(before.latest, before.truth, after.latest, after.truth)
-  framing_laws.step(
-    before.framer,
-    before.truth.line,
-    look_at(before.latest, before.truth),
-    look_at(after.latest, after.truth),
-    advance,
-    trusts_response,
-    before.last_boundary,
-  )
+  if before.config.delimiter is none {
+    framing_laws.step(
+      before.framer,
+      before.truth.line,
+      look_at(before.latest, before.truth),
+      look_at(after.latest, after.truth),
+      advance,
+      trusts_response,
+      before.last_boundary,
+    )
+  }
 
   prove after.has_true_clues()
   slot_after(before.backlog.written, advance.bytes, before.ring_size)
@@ -109,6 +134,11 @@ proof fn keeping_up_adds_up(
   claim if second.has_kept_up(first, was, midway) and third.has_kept_up(second, midway, now) {
     third.has_kept_up(first, was, now)
   }
+}
+
+proof fn looking_adds_up(first: Receiver, second: Receiver, third: Receiver) {
+  require second.has_only_looked_since(first), third.has_only_looked_since(second)
+  claim third.has_only_looked_since(first)
 }
 
 internal proof fn reports_stay_owed(before: Receiver, was: Truth, after: Receiver, now: Truth) {

@@ -1,6 +1,6 @@
-// Proves rules 1 to 4 of NOTES.md for a whole session, on any honest hardware. The program here
-// makes the real calls, as late as it likes, and keeps its own account of what it has been told.
-// Each call of `holds` states a rule.
+// Proves rules 1 to 4 and 7 of NOTES.md for a whole session, on any honest hardware. The program
+// here makes the real calls, as late as it likes, and keeps its own account of what it has been
+// told. Each call of `holds` states a rule.
 
 import ../hardware { Line, Uart }
 import ../serialring { Config, ConfigError, Message, Receiver, reports_stay_owed }
@@ -16,8 +16,8 @@ type Session {
   uart: Replay,
   receiver: Receiver,
 
-  // Whether the line keeps the Timing that the receiver was given.
-  has_right_timing: ProofOnly<Bool>,
+  // Whether the line keeps the promises in the receiver's settings.
+  has_right_settings: ProofOnly<Bool>,
 
   // Where the last intact message ended, and whether a loss has been reported since.
   expected: ProofOnly<Size>,
@@ -33,7 +33,7 @@ pub fn run(take uart: Replay, config: Config, turns: [Turn]) fails ConfigError {
   var session = Session {
     uart,
     receiver,
-    has_right_timing: proof_only(truth.keeps(config.timing)),
+    has_right_settings: proof_only(config.is_true_to(truth)),
     expected: proof_only(truth.counted),
     laps_reported: proof_only(truth.laps.size),
   }
@@ -57,7 +57,11 @@ fn Session.handle_event(edit self, acts: [Act]) {
     // The events only run out once every lap has been reported, and all that came before the
     // message that's arriving has been delivered or reported.
     @holds(proof_only(@laps_reported == @uart.truth().laps.size))
-    @holds(proof_only(@expected == @receiver.arriving_from() or @is_after_loss))
+    @holds(
+      proof_only(
+        @uart.truth().line.is_blank(@expected, @receiver.arriving_from()) or @is_after_loss
+      )
+    )
     return
   }
 
@@ -83,8 +87,8 @@ fn Session.read_and_judge(edit self, take message: Message, acts: [Act], is_sing
   // It runs from one real boundary to another, and has none inside it unless it's called merged.
   @holds(proof_only(line.has_messages(start, end, is_single)))
 
-  // It isn't early or a repeat, and nothing before it is missing without a report.
-  @holds(proof_only(start == @expected or (start > @expected and @is_after_loss)))
+  // It isn't early or a repeat, and only delimiters are missing before it without a report.
+  @holds(proof_only(line.is_blank(@expected, start) or (start > @expected and @is_after_loss)))
 
   // Every lap that began before it ended has been reported.
   @holds(
@@ -137,7 +141,7 @@ fn Session.holds(self, rule: ProofOnly<Bool>) {
   proved require if @is_honest() { rule }
 }
 
-spec fn Session.is_honest(self) -> Bool { @has_right_timing and @uart.truth().is_known }
+spec fn Session.is_honest(self) -> Bool { @has_right_settings and @uart.truth().is_known }
 
 // Whether the receiver's account is the same as the program's.
 spec fn Session.agrees(self) -> Bool {

@@ -21,6 +21,9 @@ pub data Entry {
 
   // What the ring held at `span` when the message was rescued.
   copied: ProofOnly<List<u8>> = proof_only([]),
+
+  // Where the delimiters in front of the message begin. They don't count as missing.
+  padded_start: ProofOnly<ByteNumber> = proof_only(0),
 }
 
 pub type Backlog {
@@ -47,6 +50,7 @@ pub type Backlog {
 } where ring_size > 0
   // The messages are in order, and wherever bytes are missing between them, there's a loss.
   claim @released_to <= @written
+  claim every entry in @entries.items() { entry.padded_start <= entry.span.start }
   claim every entry in @entries.items() { entry.span.size > 0 and entry.span.end() <= @written }
   claim every index, entry in @entries.items() {
     every earlier in 0..index { @entries.items()[earlier].span.end() <= entry.span.start }
@@ -54,7 +58,7 @@ pub type Backlog {
   claim every index, entry in @entries.items() {
     start = gap_start(@entries.items(), index, @released_to)
     has_loss = entry.loss_before != Loss {} or (index == 0 and @is_after_loss)
-    start == entry.span.start or (start < entry.span.start and has_loss)
+    start == entry.padded_start or (start < entry.padded_start and has_loss)
   }
   // Each lap's report is waiting in front of the first message that ends after it began.
   claim every lap in @laps { lap < @written }
@@ -125,13 +129,21 @@ pub fn Backlog.add_possible_lap(edit self) {
   @laps = proof_only(@laps + [start])
 }
 
-pub fn Backlog.add_message(edit self, start: ByteNumber, end: ByteNumber, contents: Contents) {
+pub fn Backlog.add_message(
+  edit self,
+  start: ByteNumber,
+  end: ByteNumber,
+  contents: Contents,
+  padded_start: ProofOnly<ByteNumber>,
+) {
   require start < end <= @written, @written - start < @ring_size
-  proved require @can_resume_at(start), every lap in @laps { lap < end }
+  proved require padded_start <= start, @can_resume_at(padded_start)
+  proved require every lap in @laps { lap < end }
   claim @can_resume_at(end)
   claim (old @entries).is_full() or @last_gap_start() == end
   claim every entry in @waiting() {
-    is_new = entry.span.start == start and entry.span.end() == end
+    is_new =
+      entry.padded_start == padded_start and entry.span.start == start and entry.span.end() == end
     (old self).has(entry) or (is_new and entry.contents == contents and not entry.is_rescued)
   }
 
@@ -142,7 +154,7 @@ pub fn Backlog.add_message(edit self, start: ByteNumber, end: ByteNumber, conten
 
   span = Span { start, size: end - start }
   loss_before = replace(edit @loss_at_end, Loss {})
-  @entries.push(Entry { span, contents, loss_before })
+  @entries.push(Entry { span, contents, loss_before, padded_start })
 }
 
 // Drops a lost message, if there is one. Only the oldest that's still in the ring has to be tried.
@@ -164,7 +176,7 @@ fn Backlog.make_room(edit self) -> Bool {
 pub fn Backlog.take_loss(edit self) -> Loss? {
   claim @is_after_loss == (old @is_after_loss or result is not none)
   claim if @oldest() is some(entry) {
-    @released_to == entry.span.start or (@released_to < entry.span.start and @is_after_loss)
+    @released_to == entry.padded_start or (@released_to < entry.padded_start and @is_after_loss)
   } else {
     @ends_in_loss() == @is_after_loss
   }
@@ -295,7 +307,9 @@ pub fn Backlog.finish_rescue(edit self, span: Span) {
       or (entry.span == span
         and entry.copied == (old self).new_copy(span)
         and any other in (old self).waiting() {
-          other.span == span and other.contents == entry.contents
+          other.span == span
+            and other.contents == entry.contents
+            and other.padded_start == entry.padded_start
         })
   }
 

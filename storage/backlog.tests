@@ -1,7 +1,7 @@
 fn Backlog.receive(edit self, size: Size) -> Span {
   start = @written
   @advance(size)
-  @add_message(start, @written, :one_message)
+  @add_message(start, @written, :one_message, proof_only(start))
   Span { start, size }
 }
 

@@ -48,6 +48,7 @@ pub spec fn Entry.is_like(self, other: Entry) -> Bool {
     and @contents == other.contents
     and @is_rescued == other.is_rescued
     and @copied == other.copied
+    and @padded_start == other.padded_start
 }
 
 pub spec fn Backlog.has(self, entry: Entry) -> Bool {
