@@ -261,6 +261,7 @@ fn Receiver.rescue(edit self, edit uart: any Uart) {
   // Each sample may bring another message that's in danger, so without a limit this might never
   // end. There's a try for each one that's waiting, and for as many new ones as could be kept.
   for _ in 0..@backlog.size() + @config.max_messages {
+    // What each try keeps, all the tries so far have kept.
     invariant @has_kept_up(old self, (old uart).truth(), uart.truth())
     invariant @has_only_polled_since(old self)
 

@@ -32,15 +32,8 @@ proof fn stretch_is_as_sent(
   claim receiver.saw_truly(truth, stretch)
 
   start = receiver.count_at(receiver.searched)
-  prove start + unsearched == truth.counted
   slot_after(receiver.searched, unsearched, ring.size)
   slot_after(start, unsearched, ring.size)
-  prove start % ring.size == offset
-  prove every n in start..start + stretch.size {
-    if truth.arrived - n < ring.size { truth.line.bytes[n] == bytes[n - start] }
-  } by {
-    slot_after(start, n - start, ring.size)
-  }
 }
 
 proof fn new_bytes_took_time(receiver: Receiver, truth: Truth, count: Int) {
@@ -53,7 +46,6 @@ proof fn new_bytes_took_time(receiver: Receiver, truth: Truth, count: Int) {
   }
 
   bytes_take_time(line.arrivals, line.timing, truth.counted, truth.counted + count - 1)
-  bytes_take_time(line.arrivals, line.timing, truth.counted + count - 1, truth.arrived - 1)
 }
 
 // Whatever the hardware had reached during the search has since been skipped.
@@ -67,7 +59,6 @@ proof fn rest_of_stretch_is_true(before: Receiver, was: Truth, after: Receiver, 
 
   end = before.searched + stretch.size
   if end <= after.searched { return }
-  prove after.is_counted_exactly(after.searched)
   prove every number in before.searched..=end {
     after.count_at(number) == before.count_at(before.searched) + number - before.searched
   }
@@ -111,7 +102,6 @@ proof fn passing_is_sound(before: Receiver, after: Receiver, end: ByteNumber) {
 
   claim after.is_sound()
 
-  prove before.is_counted_exactly(before.searched)
   prove before.is_counted_exactly(end)
   prove before.is_counted_exactly(after.searched)
   prove if end < after.searched {
