@@ -369,19 +369,25 @@ fn Receiver.count_bytes(edit self, advance: Advance) {
     @searched = @backlog.written
   }
 
-  if @config.delimiter is none {
-    if @phase == :joining and advance.bytes > 0 { @skip_to_boundary(Loss { joined_late: true }) }
-  } else if advance.bytes >= @backlog.headroom(@searched) {
-    // The search goes on from the oldest byte that's left.
-    @skip_to_boundary(Loss { overrun: true })
-    @searched += advance.bytes - @backlog.headroom(@searched) + 1
-  }
-
   if @phase is :receiving(start) and advance.bytes >= @backlog.headroom(start) {
     @skip_to_boundary(Loss { overrun: true })
   }
 
+  if not @is_synchronized() { @note_skipped(advance.bytes) }
   @backlog.advance(advance.bytes)
+}
+
+// Notes what some new bytes cost a receiver that isn't synchronized, before they're counted.
+fn Receiver.note_skipped(edit self, new_bytes: Size) {
+  require new_bytes < @ring_size
+
+  if @config.delimiter is none {
+    if @phase == :joining and new_bytes > 0 { @skip_to_boundary(Loss { joined_late: true }) }
+  } else if new_bytes >= @backlog.headroom(@searched) {
+    // The search goes on from the oldest byte that's left.
+    @skip_to_boundary(Loss { overrun: true })
+    @searched += new_bytes - @backlog.headroom(@searched) + 1
+  }
 }
 
 fn Receiver.skip_to_boundary(edit self, loss: Loss) {
