@@ -331,3 +331,16 @@ test "a coarse clock may stand still, but can't go back by even part of a tick" 
   backward = BrokenUart { clock: [4, 6, 5, 7] }
   expect tasks.isolated(() => poll_once(backward, coarse)) fails tasks.StopReport { .. }
 }
+
+fn search_with_clock(take clock: List<Instant>) {
+  var uart = BrokenUart { clock }
+  var receiver = Receiver(edit uart, Config { ..plain, delimiter: Delimiter { byte: 0 } })
+  uart.counter = 1
+  receiver.poll(edit uart)
+}
+
+test "a clock that goes back during a search isn't believed" {
+  sim.allow_panics(1)
+  expect search_with_clock([5, 5, 5, 5, 5]) succeeds
+  expect tasks.isolated(() => search_with_clock([5, 5, 5, 5, 4])) fails tasks.StopReport { .. }
+}

@@ -145,6 +145,22 @@ test "one poll can fill the queue" {
   expect program.receive("d\n") == ["d"]
 }
 
+test "a message that ends while another is held is found by confirm, which takes its notice" {
+  var program = Program()
+  program.uart.send("one\ntwo\n")
+  program.wait_for_bytes(4)
+  program.receiver.poll(edit program.uart)
+  program.uart.wait(second)
+  expect program.read_events() == ["one", "two"]
+  expect not program.uart.wait_for_notice(second)
+}
+
+test "settings about pauses are still refused if they make no sense" {
+  var uart = Simulator(16, timing)
+  config = Config { ..usual, timing: Timing { ..timing, message_gap: 0 } }
+  expect Receiver(edit uart, config) fails :gap_too_short
+}
+
 test "300 lines with no pause all come, on a timer or at every notice" {
   sleeps = each(true, false)
   gps = Timing {
@@ -185,7 +201,9 @@ test "a delimiter that's written over a message as it's searched doesn't split i
 }
 
 test "a message that turns into delimiters as it's searched is reported" {
-  var program = Program()
+  // The coarse clock stands still for the whole of the poll.
+  var program =
+    Program(16, Config { ..usual, timing: Timing { ..timing, clock_tick: each(0, 7000) } })
   expect program.receive_during_search("a" + "\n".repeat(13), "\n\n\n") == [overrun]
 }
 
