@@ -45,8 +45,6 @@ ConfigError is Shown {
   fn text(self) -> Text { @explanation }
 }
 
-internal fn Config.promises_start(self) -> Bool { @delimiter?.starts_between_messages == true }
-
 pub fn Config.check(self, ring_size: Size) fails ConfigError {
   if ring_size < 2 { fail :ring_too_small }
   if @timing.byte_time == 0 { fail :zero_byte_time }
@@ -65,9 +63,10 @@ pub fn Config.check(self, ring_size: Size) fails ConfigError {
 
 // All that the proofs assume of the settings, given how things stand as the receiver is made.
 internal spec fn Config.is_true_to(self, truth: Truth) -> Bool {
+  is_start_promised = @delimiter is some(delimiter) and delimiter.starts_between_messages
   truth.keeps(@timing_assumed_of(truth.line))
     and truth.line.delimiter == @delimiter?.byte
-    and truth.line.promised_start == if @promises_start() { truth.counted } else { none }
+    and truth.line.promised_start == if is_start_promised { truth.counted } else { none }
 }
 
 // With a delimiter, the line's pause time, message gap and response time can be anything.

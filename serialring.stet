@@ -93,6 +93,7 @@ pub fn Receiver.new(edit uart: any Uart, config: Config) -> Receiver fails Confi
 
   ring_size = uart.ring().size
   config.check(ring_size)
+  is_start_promised = config.delimiter?.starts_between_messages == true
   first = read_sample(edit uart, ring_size, config.timing)
   spec truth = uart.truth()
 
@@ -107,7 +108,7 @@ pub fn Receiver.new(edit uart: any Uart, config: Config) -> Receiver fails Confi
     latest: first,
     framer: Framer(first, config.timing),
     backlog: Backlog(ring_size, first.position, config.max_messages, config.rescue_size),
-    phase: if config.promises_start() { :receiving(first.position) } else { :joining },
+    phase: if is_start_promised { :receiving(first.position) } else { :joining },
     searched: first.position,
     truth: proof_only(truth),
     counts: proof_only(extended([], first.position + 1, truth.counted)),
