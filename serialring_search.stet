@@ -22,7 +22,7 @@ fn Receiver.search(edit self, edit uart: any Uart, delimiter: u8) {
     invariant @has_kept_up(old self, (old uart).truth(), uart.truth())
     invariant @has_only_looked_since(old self)
 
-    if @searched == @backlog.written { return }
+    if @searched >= @backlog.written { return }
     spec before = self
     spec midway = uart.truth()
     @search_stretch(edit uart, delimiter)
@@ -34,15 +34,17 @@ fn Receiver.search(edit self, edit uart: any Uart, delimiter: u8) {
 fn Receiver.search_stretch(edit self, edit uart: any Uart, delimiter: u8) {
   spec was = (old uart).truth()
 
-  proved require @config.delimiter?.byte == delimiter, @searched < @backlog.written
+  require @searched < @backlog.written
+  proved require @config.delimiter?.byte == delimiter
   claim @searched > old @searched
   claim @has_kept_up(old self, was, uart.truth())
   claim @has_only_looked_since(old self)
 
+  // A stretch stops at the end of the ring.
   start = @searched
-  unsearched = Span { start, size: @backlog.written - start }
+  size = min(@backlog.written - start, @ring_size - start % @ring_size)
   ring = uart.ring()
-  bytes = @backlog.view_in_ring(ring, unsearched).first
+  bytes = @backlog.view_in_ring(ring, Span { start, size }).first
   stretch = first_stretch(bytes, delimiter)
   proof if (old self).is_in_step(was) {
     stretch_is_as_sent(self, was, ring, bytes, delimiter, stretch)
