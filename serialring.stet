@@ -241,9 +241,14 @@ pub fn Receiver.confirm(edit self, edit uart: any Uart, take message: Message) -
   @check_held(span)
   @held = none
   @catch_up(edit uart)
+  spec caught_up = self
   has_survived = @backlog.release(span)
   spec released = self
   spec midway = uart.truth()
+
+  // The prover can do without the first two steps, but only by a long search.
+  prove if caught_up.is_sound() { @is_sound() }
+  prove if was_in_step and midway.is_known { @owes_reports_since(old self) }
   prove @has_kept_up(old self, was, midway)
   @rescue(edit uart)
   proof keeping_up_adds_up(old self, was, released, midway, self, uart.truth())
