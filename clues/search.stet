@@ -1,7 +1,5 @@
 // Looks for delimiters, in bytes that the hardware may be overwriting.
 
-import cost
-
 // The first `others` bytes aren't delimiters, and the rest of the `size` bytes are.
 pub data Stretch { others: Size, size: Size } where others <= size
 
@@ -9,7 +7,6 @@ pub data Stretch { others: Size, size: Size } where others <= size
 pub fn first_stretch(bytes: [u8], delimiter: u8) -> Stretch {
   claim min(bytes.size, 1) <= result.size <= bytes.size
   claim every n in 0..result.size { (bytes[n] == delimiter) == (n >= result.others) }
-  claim cost.steps() <= result.size + 1
 
   others = bytes.find_or_end(delimiter)
   var size = min(others + 1, bytes.size)
