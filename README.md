@@ -3,7 +3,8 @@
 Reads messages in place from a ring that serial hardware fills without stopping. The hardware shows
 only a position, and notices at the halfway point, the end and each pause, which may be late or
 merged. From those and a clock, the receiver finds where messages end, judges whether a lap could
-have passed, and moves messages that are in danger to a small rescue area.
+have passed, and moves messages that are in danger to a small rescue area. Messages end at pauses,
+or at a [delimiter](#ending-messages-at-a-delimiter) if you give one.
 
 ## Using it
 
@@ -65,12 +66,13 @@ So `Receiver(…)` fails with `:lap_too_short` unless
 Polling late can cost messages, but doesn't make a wrong one pass as intact. A wrong `Timing` can,
 since the receiver takes that on trust. So can a broken promise of `response_time`, by splitting or
 joining messages in the wrong place. A receiver that has lost its place doesn't rely on that promise
-to find it again.
+to find it again. If your program can't always keep it, leave it out, and use a timer or a
+delimiter.
 
-There are two ways to poll: on a timer, or at every notice. For the second, promise in
-`response_time` how soon a poll collects each notice, and poll on a timer too while the receiver
-isn't synchronized. That timer has to keep the limit "to tell messages apart" as well. To get every
-message and no report of a loss, work out these times:
+There are two ways to poll: on a timer, or at every notice. For the second, unless you have a
+delimiter, promise in `response_time` how soon a poll collects each notice, and poll on a timer too
+while the receiver isn't synchronized. That timer has to keep the limit "to tell messages apart" as
+well. To get every message and no report of a loss, work out these times:
 
     wait  = the longest from the start of one timed poll to the start of the next, or response_time
     work  = the longest that it takes to poll, and then read and confirm every event
@@ -78,7 +80,7 @@ message and no report of a loss, work out these times:
     lap   = (ring size - 1) * byte_time
     quiet = message_gap - pause_time - notice_delay, which is timing.quiet_time()
 
-Then keep the rule for the smallest ring, and every limit in your column:
+Then keep the rule for the smallest ring, and if messages end at pauses, every limit in your column:
 
 | | On a timer | At every notice |
 |-|-|-|
@@ -99,25 +101,96 @@ To read messages later, use a rescue area. `work` is then just the longest call 
 yet, and `rescue_margin * byte_time` has to be more than `lag` on a timer, or more than
 `ring size * byte_time / 2 + lag + notice_delay` at every notice.
 
+### Ending messages at a delimiter
+
+Give a delimiter, which can be any byte, for a line that promises no pauses.
+
+```stet
+import serial/serialring { Config, Delimiter, Receiver }
+import serial/serialring/hardware { Timing, byte_time }
+import serial/serialring/simulator { Simulator }
+
+fn main() {
+  timing = Timing { byte_time: byte_time(115_200), pause_time: 200_000, message_gap: 200_000 }
+  var uart = Simulator(256, timing)
+
+  // Leave out starts_between_messages if the other end may be sending already.
+  delimiter = Delimiter { byte: '\n', starts_between_messages: true }
+  var receiver = Receiver(edit uart, Config { timing, rescue_size: 0, rescue_margin: 0, delimiter })
+  uart.send("help\n\nstatus\n")
+
+  while uart.wait_for_notice(1_000_000_000) {
+    receiver.poll(edit uart)
+    while receiver.next() is some(event) {
+      match take event {
+        :message(message) => {
+          text = receiver.view(uart, message).to_list().utf8_lossy()
+          if receiver.confirm(edit uart, message) == :intact { Console.print(text) }
+        }
+        :merged(_messages) => panic("nothing is merged if there's a delimiter")
+        :lost(loss) => Console.print("lost messages: {loss}")
+      }
+    }
+  }
+}
+```
+
+- A message is the bytes between two delimiters, without either. Adjacent delimiters give no event,
+  and delimiters take no room in the queue or the rescue area.
+- Pauses mean nothing, so an unfinished message waits through any silence. `pause_time`,
+  `message_gap` and `response_time` change no answer, though the same settings are refused.
+- A new receiver skips all before the first delimiter, and reports any such bytes as `joined_late`.
+  With `starts_between_messages` it's synchronized at once. That promise is taken on trust, and has
+  to hold until `Receiver(…)` returns, or the tail of a message can pass as a whole one.
+- The longest message is two bytes shorter than the ring. After an overrun, delivery resumes right
+  after that message's delimiter. After a possible lap, it resumes after the first delimiter among
+  the bytes that the position has moved over, or else the next to arrive.
+
+To get every message and no report, keep the rule for the smallest ring, and these limits in place
+of the table above. The times mean the same, `longest` is the size of the longest message, and
+`half` is half the ring's size, rounded down.
+
+| | On a timer | At every notice |
+|-|-|-|
+| To hold a message, and rule out a lap | `(ring size - longest - 2) * byte_time > lag` | `(half - longest) * byte_time > lag + notice_delay` |
+| To queue them, `max_messages` holds all that end within | `lag` | `ring size * byte_time / 2 + lag + notice_delay` |
+| To get the first message | The start is promised, or a delimiter comes first | The same |
+
+A program that polls at every notice needs no timer and no `response_time`. Its `wait` is the
+longest that a notice really waits to be collected, and being later can only cost messages. It has
+to wake for pause notices too, which bring the end of a burst. It should call `next` until there's
+none before it sleeps, since `confirm` can find messages too.
+
+To read messages later, keep those limits and the ones above for a rescue area: `rescue_size` and
+`max_messages` hold all the messages that aren't confirmed yet, and `rescue_margin * byte_time` is
+more than the time in the row "to queue them".
+
+For example, at 115,200 baud `byte_time` is 85,103 ns. With a ring of 256, messages of up to 82
+bytes and no notice delay, `lag` can be 14.6 ms on a timer, or 3.9 ms at every notice.
+
 ## What's proved
 
 These hold for any session of `poll`, `next`, `view` and `confirm`, however late the calls are and
-wherever they're interrupted. proved/session_laws.stet states them.
+wherever they're interrupted, with a delimiter or without. proved/session_laws.stet states them.
 
 - All that was read of a message that's confirmed as intact is what was sent, whether it was read
   from the ring or the rescue area, and even with polls in between.
 - Each `:message` or `:merged` begins and ends at a real boundary, even after an overrun. A
   `:message` has no boundary inside it.
-- Intact messages come in order, and none comes twice. If anything is missing between two, a loss is
-  reported between them. When `next` returns none, all up to the last boundary that was found has
-  been delivered, or a loss has been reported since the last intact message.
+- With a delimiter, nothing is `:merged`, and a `:message` is never empty. It's all the bytes
+  between two successive delimiters, or between the promised start and the first, even if the
+  hardware overwrites bytes as they're searched.
+- Intact messages come in order, and none comes twice. If anything but delimiters is missing between
+  two, a loss is reported between them. When `next` returns none, every message up to the last
+  boundary that was found has been delivered, or a loss has been reported since the last intact one.
 - If a whole lap passes between two reads of the position, a `possible_lap` is reported before any
   later message, and before `next` returns none.
 
 They assume hardware that behaves as proved/truth.stet says, on a line that keeps its `Timing`. In
 particular, `response_time` has to be kept if it's given, and nothing else may collect the notices.
 They start from the moment that the receiver is made, and don't cover one that's made when a pause
-notice has already waited for longer than `response_time`.
+notice has already waited for longer than `response_time`. With a delimiter they assume nothing
+about pauses, so of the `Timing` only `byte_time`, `notice_delay` and `clock_tick` have to be kept.
 
 Whatever the hardware does:
 
@@ -125,6 +198,8 @@ Whatever the hardware does:
 - A message that's waiting is only dropped or refused once the receiver's count has come round to
   its first byte. That count includes laps that couldn't be ruled out.
 - `next` only returns none if no message is waiting.
+- A search for delimiters leaves no byte that has been counted for a later call, unless the count
+  goes up by more than a lap while it runs.
 - `poll`, `next`, `view` and `confirm` never allocate or free, unless your `Uart`'s methods do.
 - Every loop ends, no index is out of range and no sum overflows, in the simulator too. The
   package's own code only panics as listed below.
@@ -144,7 +219,12 @@ Your program's first release proves some of these claims again, which took 8 to 
 
 - That a prompt program gets every message and no report. The proofs don't say that every boundary
   is found, or that a message in danger is rescued in time. tests/sessions.tests runs both ways of
-  polling right at the limits above.
+  polling right at the limits above, with a delimiter and without.
+- With a delimiter, that delivery resumes at the first one that it can, and that a message is
+  offered by the poll that finds it. tests/delimiters.tests compares each poll's events with a plain
+  model.
+- That a search takes time in proportion to the new bytes alone. test/load.stet polls after each
+  byte of a 16 MB message, and finds 500,000 messages in one poll.
 - The reasons that a loss gives, apart from a real lap's, and that a loss is the very next event
   after `:overwritten`. Random sessions with late polls, late notices and stalled reads are judged
   against what was really sent.
@@ -155,8 +235,10 @@ Your program's first release proves some of these claims again, which took 8 to 
 - That the simulator behaves as the proofs assume, in tests/truth.tests. Nothing checks that of your
   own `Uart`, and nothing has been run on real hardware.
 
-test/load.stet runs 30 million messages through the built code. Polling for a message, viewing it
-and confirming it took about 35 ns, or 50 ns with a rescue.
+test/load.stet runs 50 million messages through the built code. Polling for a message, viewing it
+and confirming it took about 35 ns, or 50 ns with a rescue, or 55 ns with a delimiter. A search
+reads the clock once more for each message, and looks at the hardware again if that can't rule out
+an overwrite.
 
 While `max_messages` are waiting, each new message also costs about 3 ns for every rescued one, so
 allow for that in `work` if the rescue area holds thousands.

@@ -45,7 +45,8 @@ pub trait Uart {
 }
 
 // Limits that the line and the hardware always keep. The receiver's answers are only as good as
-// these, so allow for the worst case in each.
+// these, so allow for the worst case in each. A receiver that has a delimiter doesn't rely on
+// pause_time, message_gap or response_time.
 pub data Timing {
   // The shortest time from one byte's arrival to the next's.
   byte_time: Nanos,
