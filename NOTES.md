@@ -1,10 +1,15 @@
 # Notes
 
 ## Open questions
-None.
+- **A discard in the middle of a message.** The ticket lets a reply begin just after the call, but
+  offering the tail of a stale message would break rules 1 and 7. So the rest of that message is
+  thrown away too, and so is a reply that can't be told from it: one that follows a stale message
+  with no delimiter, or a pause that the program polled too late to place. Is that acceptable?
+- **A pattern that lists every field of `Loss`.** The ticket asks for a new reason, and for old
+  programs to compile. A pattern that names all four old reasons, with no `..`, now has to add one.
 
 ## Rules that must always hold
-The first six hold with a delimiter or without one.
+All but rule 7 hold with a delimiter or without one.
 
 1. A message confirmed as intact is exactly what was sent, with nothing overwritten during reading.
 2. If a lost lap can't be ruled out, it is reported.
@@ -13,11 +18,13 @@ The first six hold with a delimiter or without one.
    is reported in its place.
 5. A program whose settings are accepted, and that keeps README.md's limits for either way of
    polling, gets every message and no report of a loss, whatever its clock tick and notice delay.
-6. A message that has been rescued survives whatever then happens to the ring.
+   A discard only costs it the messages that had begun by the end of that call.
+6. A message that has been rescued survives whatever then happens to the ring, until a discard.
 7. With a delimiter, a message confirmed as intact is exactly the bytes sent between two successive
    delimiters, or between the promised start and the first. That's so however late or interrupted
    the program is, even if the hardware overwrites bytes while they're being searched, and even if
    the pause time, message gap or response time is broken.
+8. No byte that arrived before a discard is offered after it.
 
 ## Other rules
 - The slot at the position counts as overwritten, so the longest message is one byte shorter than
@@ -35,3 +42,7 @@ The first six hold with a delimiter or without one.
   delimiter that survived.
 - A new receiver that meets a possible lap or such an overrun before anything else reports just
   that, and not that it joined late.
+- A discard's report keeps the reasons of every loss that hadn't been reported yet. That includes
+  an overrun or a full queue among the messages that it throws away.
+- Bytes that were skipped since the last event count as thrown away by a discard, and so do those
+  behind a report that's still waiting. So it gives `discarded` whether or not a poll saw them.
