@@ -85,8 +85,8 @@ pub type Backlog {
       and span.size <= @rescue_area.room()
   }
   claim every pub method except [add_message, finish_rescue] { @adds_nothing_to(old self) }
-  claim every pub method except [release] { @keeps_rescued_of(old self) }
-  claim every pub method except [release, finish_rescue] { @keeps_unharmed_of(old self) }
+  claim every pub method except [release, discard] { @keeps_rescued_of(old self) }
+  claim every pub method except [release, finish_rescue, discard] { @keeps_unharmed_of(old self) }
   claim every pub method except [add_message] { @keeps_last_gap_of(old self) }
 
 pub fn Backlog.new(
@@ -266,6 +266,19 @@ pub fn Backlog.release(edit self, span: Span) -> Bool {
   @is_after_loss = proof_only(false)
   @laps = proof_only(@laps.filter(lap => span.end() <= lap))
   true
+}
+
+// Drops every message. One loss then stands for them, and for all the losses around them.
+pub fn Backlog.discard(edit self) {
+  for index in 0..@entries.size {
+    @add_loss(@loss_before(index).combined_with(Loss { overrun: @is_lost(index), discarded: true }))
+  }
+
+  if @loss_at_end != Loss {} { @loss_at_end.discarded = true }
+  @entries.clear()
+  @rescue_area.clear()
+  @next_to_rescue = 0
+  @copying = proof_only(none)
 }
 
 // Copies the oldest message that `margin` more bytes would overrun, if there's room for it.

@@ -35,3 +35,20 @@ test "an overrun message gives up its place, and passes on the loss before it" {
   expect "{try backlog.take_loss()}" == "a lap may have been missed, and the ring was overrun"
   expect backlog.release(newer)
 }
+
+test "a discard leaves one loss, with the reasons of all those that it covers" {
+  later_bytes = each(4, 5)
+  var backlog = Backlog(8, 0, 2, 0)
+  _ = backlog.receive(1)
+  backlog.add_loss(Loss { possible_lap: true })
+  _ = backlog.receive(1)
+  _ = backlog.receive(1)
+  backlog.advance(later_bytes)
+  backlog.discard()
+  expect backlog.oldest() is none
+  expect backlog.take_loss()
+    == Loss { possible_lap: true, overrun: later_bytes == 5, queue_full: true, discarded: true }
+
+  backlog.discard()
+  expect backlog.take_loss() is none
+}

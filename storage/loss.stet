@@ -13,6 +13,9 @@ pub data Loss {
 
   // Bytes arrived before the receiver had found its first boundary.
   joined_late: Bool = false,
+
+  // The program threw the input away.
+  discarded: Bool = false,
 }
 
 pub fn Loss.combined_with(self, other: Loss) -> Loss {
@@ -21,6 +24,7 @@ pub fn Loss.combined_with(self, other: Loss) -> Loss {
     overrun: @overrun or other.overrun,
     queue_full: @queue_full or other.queue_full,
     joined_late: @joined_late or other.joined_late,
+    discarded: @discarded or other.discarded,
   }
 }
 
@@ -31,6 +35,7 @@ Loss is Shown {
     if @overrun { reasons.push("the ring was overrun") }
     if @queue_full { reasons.push("max_messages were already waiting") }
     if @joined_late { reasons.push("the line was already busy") }
+    if @discarded { reasons.push("the input was discarded") }
     reasons.join(", and ")
   }
 }

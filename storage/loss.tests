@@ -4,11 +4,12 @@ fn loss_of(reasons: Int) -> Loss {
     overrun: (reasons & 2) != 0,
     queue_full: (reasons & 4) != 0,
     joined_late: (reasons & 8) != 0,
+    discarded: (reasons & 16) != 0,
   }
 }
 
 test "a combined loss has the reasons of both, and no others" {
-  first = each(0..16)
-  second = each(0..16)
+  first = each(0..32)
+  second = each(0..32)
   expect loss_of(first).combined_with(loss_of(second)) == loss_of(first | second)
 }

@@ -64,6 +64,12 @@ pub fn Queue.remove(edit self, index: Size) -> T {
   item
 }
 
+pub fn Queue.clear(edit self) {
+  claim @items().is_empty()
+
+  @size = 0
+}
+
 fn Queue.slot(self, index: Size) -> Size {
   require index < @size
 

@@ -1,4 +1,4 @@
-type Step = push(u8) | remove(u8)
+type Step = push(u8) | remove(u8) | clear
 
 test "a Queue agrees with a plain list" (steps: List<Step>) {
   capacity = each(1, 4)
@@ -12,6 +12,10 @@ test "a Queue agrees with a plain list" (steps: List<Step>) {
       :remove(pick) => if not model.is_empty() {
         index = Int(pick) % model.size
         expect queue.remove(index) == model.remove(index)
+      }
+      :clear => {
+        queue.clear()
+        model.clear()
       }
     }
 

@@ -62,6 +62,12 @@ pub fn RescueArea.release_oldest(edit self, size: Size) {
   @used -= size
 }
 
+pub fn RescueArea.clear(edit self) {
+  claim @kept().is_empty(), @room() == @capacity()
+
+  @used = 0
+}
+
 fn RescueArea.write(edit self, distance: Size, bytes: [u8]) {
   spec before = (old self).from_front()
 

@@ -1,5 +1,5 @@
 type Piece = List<u8> where it.size <= 4
-type Step = keep(Piece, Piece) | abandon(Piece) | release
+type Step = keep(Piece, Piece) | abandon(Piece) | release | clear
 
 test "the rescue area agrees with a list of messages" (steps: List<Step>) {
   capacity = each(0, 1, 11)
@@ -13,6 +13,10 @@ test "the rescue area agrees with a list of messages" (steps: List<Step>) {
       }
       :abandon(first) => if first.size <= area.room() { area.copy_in(View { first, second: [] }) }
       :release => if not model.is_empty() { area.release_oldest(model.remove(0).size) }
+      :clear => {
+        area.clear()
+        model.clear()
+      }
     }
 
     expect area.room() == capacity - model.sum(message => message.size)
