@@ -38,8 +38,9 @@ pub type Event = message(Message) | merged(Message) | lost(Loss)
 pub type Verdict = intact | overwritten
 
 // A receiver is `joining` until its first boundary, and `skipping` from a loss to the next one.
-// `receiving` holds the number of the first byte of the message that's arriving.
-type Phase = joining | skipping | receiving(ByteNumber)
+// `receiving` holds the number of the first byte of the message that's arriving. While it's
+// `discarding`, it hasn't lost its place, but skips the rest of a message that a discard cut.
+type Phase = joining | skipping | discarding | receiving(ByteNumber)
 
 pub unique type Receiver {
   config: Config,
@@ -54,6 +55,9 @@ pub unique type Receiver {
 
   // The message that the program holds, from `next` until `confirm`.
   held: Span? = none,
+
+  // Whether anything but delimiters has been skipped since the last event or discard.
+  has_skipped: Bool = false,
 
   // The rest is only for proofs. This is the last message that `next` returned.
   lent: ProofOnly<Entry?> = proof_only(none),
@@ -80,7 +84,7 @@ pub unique type Receiver {
   // Wherever the next message begins, nothing before it is silently missing.
   claim match @phase {
     :joining => @backlog.can_resume_at(@examined())
-    :skipping => @backlog.ends_in_loss() and @backlog.last_gap_start() <= @examined()
+    :skipping | :discarding => @backlog.ends_in_loss() and @backlog.last_gap_start() <= @examined()
     :receiving(start) =>
       @padded_start <= start <= @examined() and @backlog.can_resume_at(@padded_start)
   }
@@ -118,7 +122,7 @@ pub fn Receiver.new(edit uart: any Uart, config: Config) -> Receiver fails Confi
 }
 
 // Whether the receiver knows where the current message began. If it doesn't, it skips bytes.
-pub fn Receiver.is_synchronized(self) -> Bool { @phase is :receiving(_) }
+pub fn Receiver.is_synchronized(self) -> Bool { @phase is :receiving(_) | :discarding }
 
 // Catches up with the hardware, and rescues the messages that are in danger. This may be called
 // while a message is being read.
@@ -168,8 +172,13 @@ pub fn Receiver.next(edit self) -> Event? {
     panic("confirm each message before asking for the next event")
   }
 
-  if @backlog.take_loss() is some(loss) { return :lost(loss) }
+  if @backlog.take_loss() is some(loss) {
+    @has_skipped = false
+    return :lost(loss)
+  }
+
   entry = try @backlog.oldest()
+  @has_skipped = false
   @held = entry.span
   @lent = proof_only(entry)
   message = Message { span: entry.span }
@@ -253,6 +262,28 @@ pub fn Receiver.confirm(edit self, edit uart: any Uart, take message: Message) -
   @rescue(edit uart)
   proof keeping_up_adds_up(old self, was, released, midway, self, uart.truth())
   if has_survived { :intact } else { :overwritten }
+}
+
+// Throws away all that has arrived, and the rest of any message that's arriving. Unless that's only
+// delimiters, the next event reports it. The previous message has to be confirmed first.
+pub fn Receiver.discard(edit self, edit uart: any Uart) {
+  if @held is not none { panic("confirm each message before discarding the input") }
+
+  @catch_up(edit uart)
+  @discard_arriving()
+  @backlog.discard()
+}
+
+// The tail of a message mustn't pass as a whole one, so it's skipped when it comes.
+fn Receiver.discard_arriving(edit self) {
+  end = if @config.delimiter is none { @backlog.written } else { @searched }
+  is_cut = @phase is :receiving(start) and start < end
+  if is_cut or @has_skipped { @backlog.add_loss(Loss { discarded: true }) }
+  if is_cut { @phase = :discarding }
+  @has_skipped = false
+
+  // After a pause that couldn't be placed, there's no telling whether a message is still arriving.
+  if @phase == :discarding and @framer.contents == :one_or_more { @phase = :skipping }
 }
 
 // Another receiver's message would be judged by this one's ring, and could pass as intact.
@@ -379,21 +410,27 @@ fn Receiver.count_bytes(edit self, advance: Advance) {
     @skip_to_boundary(Loss { overrun: true })
   }
 
-  if not @is_synchronized() { @note_skipped(advance.bytes) }
+  if @phase is not :receiving(_) { @note_skipped(advance.bytes) }
   @backlog.advance(advance.bytes)
 }
 
-// Notes what some new bytes cost a receiver that isn't synchronized, before they're counted.
+// Notes what some new bytes cost a receiver that's skipping them, before they're counted.
 fn Receiver.note_skipped(edit self, new_bytes: Size) {
   require new_bytes < @ring_size
 
   if @config.delimiter is none {
-    if @phase == :joining and new_bytes > 0 { @skip_to_boundary(Loss { joined_late: true }) }
+    if new_bytes > 0 { @skip_input() }
   } else if new_bytes >= @backlog.headroom(@searched) {
     // The search goes on from the oldest byte that's left.
     @skip_to_boundary(Loss { overrun: true })
     @searched += new_bytes - @backlog.headroom(@searched) + 1
   }
+}
+
+// Notes that a byte other than a delimiter is being skipped.
+fn Receiver.skip_input(edit self) {
+  if @phase == :joining { @skip_to_boundary(Loss { joined_late: true }) }
+  @has_skipped = true
 }
 
 fn Receiver.skip_to_boundary(edit self, loss: Loss) {

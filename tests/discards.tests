@@ -1,0 +1,244 @@
+// Discarding the input, with a delimiter and without.
+
+import serialring { Config, Delimiter, Message, Receiver }
+import sim
+import tasks
+import ../hardware { Nanos, Timing }
+import ../simulator { Simulator }
+
+const timing = Timing { byte_time: 1000, pause_time: 3000, message_gap: 10_000 }
+const pauses = Config { timing, rescue_size: 0, rescue_margin: 0 }
+
+const lines = Config {
+  ..pauses,
+  delimiter: Delimiter { byte: '\n', starts_between_messages: true },
+}
+
+const discarded = "the input was discarded"
+
+// It only reads events when it's told to. If `is_polling`, it polls every 1,000 ns.
+type Program { uart: Simulator, receiver: Receiver, is_polling: Bool = true }
+
+fn Program.new(config: Config = lines, ring_size: Size = 64) -> Program {
+  var uart = Simulator(ring_size, config.timing)
+  receiver = Receiver(edit uart, config)
+  Program { uart, receiver }
+}
+
+fn Program.wait(edit self, time: Nanos) {
+  for _ in 0..time by 1000 {
+    @uart.wait(1000)
+    if @is_polling { @receiver.poll(edit @uart) }
+  }
+}
+
+fn Program.wait_for_bytes(edit self, count: Size) {
+  total = @uart.bytes_received + count
+  while @uart.bytes_received < total { @wait(1000) }
+}
+
+fn Program.receive(edit self, bytes: [u8]) {
+  @uart.send(bytes)
+  @wait_for_bytes(bytes.size)
+}
+
+// Discards, and polls from then on.
+fn Program.discard(edit self) {
+  @receiver.discard(edit @uart)
+  @is_polling = true
+}
+
+fn Program.read(edit self, take message: Message) -> Text {
+  text = @receiver.view(@uart, message).to_list().utf8_lossy()
+  expect @receiver.confirm(edit @uart, message) == :intact
+  text
+}
+
+fn Program.events(edit self) -> List<Text> {
+  var events = List<Text>()
+  while @receiver.next() is some(event) {
+    events.push(match take event {
+      :message(message) => @read(message)
+      :merged(messages) => "merged {@read(messages)}"
+      :lost(loss) => "{loss}"
+    })
+  }
+
+  events
+}
+
+test "stale messages give one report, whether or not a poll has seen them" {
+  var program = Program()
+  program.is_polling = each(true, false)
+  program.receive("old\nolder\n")
+  program.discard()
+  program.receive("ok\n")
+  expect program.events() == [discarded, "ok"]
+}
+
+test "discarding nothing but delimiters gives no event" {
+  var program = Program()
+  program.receive("a\n")
+  expect program.events() == ["a"]
+  program.is_polling = each(true, false)
+  program.receive("\n\n")
+  program.discard()
+  program.discard()
+  program.receive("ok\n")
+  expect program.events() == ["ok"]
+}
+
+test "several discards in a row give one report" {
+  var program = Program()
+  for stale in ["a\n", "b\n"] {
+    program.receive(stale)
+    program.discard()
+  }
+
+  program.receive("ok\n")
+  expect program.events() == [discarded, "ok"]
+}
+
+test "a discard frees the queue and the rescue area" {
+  var program = Program(Config { ..lines, rescue_size: 6, rescue_margin: 4, max_messages: 2 }, 16)
+  program.receive("abc\ndef\n" + "\n".repeat(40))
+  program.discard()
+  program.receive("ghi\njkl\n" + "\n".repeat(40))
+  expect program.events() == [discarded, "ghi", "jkl"]
+}
+
+test "without a delimiter, a reply can begin just after a discard" {
+  var program = Program(pauses)
+  program.wait(20_000)
+  program.receive("old")
+  program.wait(20_000)
+  program.discard()
+  expect program.receiver.is_synchronized()
+  discarded_at = program.uart.time
+  program.receive("ok")
+  expect program.uart.time == discarded_at + 2000
+  program.wait(20_000)
+  expect program.events() == [discarded, "ok"]
+}
+
+fn discard_after_taking(is_confirmed: Bool) {
+  var program = Program()
+  program.receive("a\n")
+  event = program.receiver.next() else return
+  match take event {
+    :message(message) | :merged(message) => {
+      if not is_confirmed { program.discard() }
+      _ = program.receiver.confirm(edit program.uart, message)
+      program.discard()
+    }
+    :lost(_) => {}
+  }
+}
+
+test "discarding while a message is held is a panic" {
+  sim.allow_panics(1)
+  expect discard_after_taking(is_confirmed: true) succeeds
+  expect tasks.isolated(() => discard_after_taking(is_confirmed: false)) fails tasks.StopReport {
+    ..,
+  }
+}
+
+test "the tail of a message that a discard cuts isn't offered" {
+  (config, ending) = each((lines, "\n"), (pauses, ""))
+  var program = Program(config)
+  program.wait(20_000)
+  program.is_polling = each(true, false)
+  program.uart.send("do not open{ending}")
+  program.wait_for_bytes(each(1..=11))
+  program.discard()
+  expect program.receiver.is_synchronized()
+  program.uart.send("ok{ending}")
+  program.wait(50_000)
+  expect program.events() == [discarded, "ok"]
+}
+
+test "a reply is lost with a stale message that never got its delimiter" {
+  var program = Program()
+  program.receive("ol")
+  program.wait(20_000)
+  program.discard()
+  program.receive("lost\nok\n")
+  expect program.events() == [discarded, "ok"]
+}
+
+test "a sleeper needs no timer to find the end of a message that a discard cuts" {
+  var program = Program(Config { ..pauses, timing: Timing { ..timing, response_time: 0 } })
+  program.wait(20_000)
+  program.uart.send("x".repeat(25))
+  program.uart.send("ok")
+  program.uart.wait(each(1..28) * 1000)
+  program.discard()
+  while program.uart.wait_for_notice(100_000) { program.receiver.poll(edit program.uart) }
+  expect program.events() == [discarded, "ok"]
+}
+
+test "after a pause that wasn't polled in time, it takes a silence to find a boundary" {
+  var program = Program(pauses)
+  program.wait(20_000)
+  program.is_polling = false
+
+  // The hardware shows the same at the discard, whether "old" is a whole message or not.
+  is_whole = each(true, false)
+  if is_whole {
+    program.uart.send("old")
+  } else {
+    program.uart.send("ol")
+    program.uart.send("d, do not open", delay: 11_000)
+  }
+
+  program.wait(23_000)
+  expect program.uart.bytes_received == 3
+  program.discard()
+  expect not program.receiver.is_synchronized()
+  while not program.receiver.is_synchronized() { program.wait(1000) }
+  expect not is_whole or program.uart.time == 43_000 + timing.pause_time
+  program.receive("ok")
+  program.wait(20_000)
+  expect program.events() == [discarded, "ok"]
+}
+
+test "a discard doesn't hide a lap" {
+  var program = Program(lines, 16)
+  program.is_polling = false
+  program.receive("x".repeat(each(16, 19)) + "\n")
+  if each(true, false) { program.receiver.poll(edit program.uart) }
+  program.discard()
+  program.receive("ok\n")
+  expect program.events() == ["a lap may have been missed, and {discarded}", "ok"]
+}
+
+test "a discard doesn't synchronize a new receiver" {
+  (config, ending) =
+    each((Config { ..pauses, delimiter: Delimiter { byte: '\n' } }, "\n"), (pauses, ""))
+  var program = Program(config)
+  program.discard()
+  expect program.events().is_empty() and not program.receiver.is_synchronized()
+  program.receive("tail{ending}")
+  program.receive("ok{ending}")
+  program.wait(20_000)
+  expect program.events() == ["the line was already busy", "ok"]
+}
+
+test "once a report has been read, a discard only gives another for new input" {
+  (config, ending) = each((lines, "\n"), (pauses, ""))
+  var program = Program(config)
+  program.wait(20_000)
+  program.uart.send("stale{ending}")
+  for _ in 0..5 {
+    program.is_polling = each(true, false)
+    program.wait_for_bytes(1)
+    program.discard()
+    expect program.events() == [discarded]
+    program.discard()
+    expect program.events().is_empty()
+  }
+
+  program.wait(20_000)
+  program.discard()
+  expect program.events().is_empty()
+}
