@@ -12,6 +12,7 @@ const second = 1_000_000_000
 
 const joined_late = "the line was already busy"
 const overrun = "the ring was overrun"
+const queue_full = "max_messages were already waiting"
 const possible_lap = "a lap may have been missed"
 
 type Program { uart: Simulator, receiver: Receiver }
@@ -237,7 +238,18 @@ test "once a delimiter has been found, the message after it outlives it" {
 }
 
 // What a program should be told if it's never interrupted, and reads every event at once.
-type Model { ring_size: Size, max_messages: Size, is_new: Bool, arriving: List<u8>? }
+type Model {
+  ring_size: Size,
+  max_messages: Size,
+  is_new: Bool,
+  arriving: List<u8>?,
+
+  // Whether the message that's arriving was cut by a discard.
+  is_cut: Bool = false,
+
+  // Whether anything but delimiters has arrived that no event or discard has stood for.
+  has_input: Bool = false,
+}
 
 fn Model.poll(edit self, arrived: [u8]) -> List<Text> {
   new_bytes = arrived.last_items(arrived.size % @ring_size)
@@ -249,7 +261,11 @@ fn Model.poll(edit self, arrived: [u8]) -> List<Text> {
     loss.overrun = true
   }
 
-  if loss != Loss {} { @arriving = none }
+  if loss != Loss {} {
+    @arriving = none
+    @is_cut = false
+  }
+
   for byte in new_bytes {
     if byte != '\n' {
       if edit @arriving is some(message) { message.push(byte) }
@@ -265,13 +281,40 @@ fn Model.poll(edit self, arrived: [u8]) -> List<Text> {
     }
 
     @is_new = false
+    if byte == '\n' { @is_cut = false } else { @has_input = true }
   }
 
   if loss != Loss {} { events.push("{loss}") }
+  if not events.is_empty() { @has_input = @arriving is some(message) and message.size > 0 }
   events
 }
 
+// One report stands for all that a poll would have given, and for any other byte but a delimiter.
+fn Model.discard(edit self, arrived: [u8]) -> List<Text> {
+  had_input = @has_input or arrived.any(byte => byte != '\n')
+  events = @poll(arrived)
+  if @arriving is some(message) and message.size > 0 {
+    @arriving = none
+    @is_cut = true
+  }
+
+  @has_input = false
+  if not had_input and events.is_empty() { return [] }
+  reasons = [possible_lap, overrun, queue_full, joined_late].filter(
+    reason => events.any(event => event.contains(reason))
+  )
+  [(reasons + ["the input was discarded"]).join(", and ")]
+}
+
 test "every poll gives just the events that the model does" (seed: Int) {
+  compare_with_model(seed, discards: false)
+}
+
+test "every discard gives just the events that the model does" (seed: Int) {
+  compare_with_model(seed, discards: true)
+}
+
+fn compare_with_model(seed: Int, discards: Bool) {
   var rng = random.new(seed)
   starts_between_messages = each(true, false)
   ring_size = 2 + rng.below(16)
@@ -293,7 +336,13 @@ test "every poll gives just the events that the model does" (seed: Int) {
   while program.uart.bytes_received < stream.size {
     arrived = stream[program.uart.bytes_received..].first_items(rng.below(longest_wait + 1))
     program.wait_for_bytes(arrived.size)
-    expect program.poll_and_read() == model.poll(arrived)
-    expect program.receiver.is_synchronized() == (model.arriving is not none)
+    if discards and rng.below(3) == 0 {
+      program.receiver.discard(edit program.uart)
+      expect program.read_events() == model.discard(arrived)
+    } else {
+      expect program.poll_and_read() == model.poll(arrived)
+    }
+
+    expect program.receiver.is_synchronized() == (model.arriving is not none or model.is_cut)
   }
 }

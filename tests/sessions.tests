@@ -26,9 +26,28 @@ type Session {
   is_after_loss: Bool = false,
   is_loss_due: Bool = false,
   outcomes: Set<Outcome> = Set(),
+
+  // One poll in this many is a discard instead.
+  polls_per_discard: Size? = none,
+
+  // How many messages had begun when the last discard was called, and when it returned.
+  stale: Size = 0,
+  maybe_stale: Size = 0,
+  is_discard_due: Bool = false,
+
+  // Whether a message has gone missing that no discard accounts for.
+  has_missed_fresh: Bool = false,
 }
 
-type Outcome = intact | merged | overwritten | possible_lap | overrun | queue_full | joined_late
+type Outcome =
+  | intact
+  | merged
+  | overwritten
+  | possible_lap
+  | overrun
+  | queue_full
+  | joined_late
+  | discarded
 
 fn random_timing(edit rng: random.Rng) -> Timing {
   pause_time = 11 + rng.below(30)
@@ -122,6 +141,24 @@ fn Session.add_stalls(edit self, longest: Int) {
 
 fn Session.poll(edit self) { @receiver.poll(edit @probe) }
 
+fn Session.count_begun(self) -> Size {
+  for index, end in @ends {
+    if end - @sent[index].size >= @probe.uart.bytes_received { return index }
+  }
+
+  @sent.size
+}
+
+fn Session.poll_or_discard(edit self) {
+  is_discarding = @polls_per_discard is some(polls) and @rng.below(polls) == 0
+  if not is_discarding { return @poll() }
+
+  @stale = @count_begun()
+  @receiver.discard(edit @probe)
+  @maybe_stale = @count_begun()
+  if @stale > @expected and not @is_after_loss { @is_discard_due = true }
+}
+
 // Gives the receiver time to see that the line is silent.
 fn Session.settle(edit self) {
   @poll()
@@ -134,7 +171,7 @@ fn Session.settle(edit self) {
 // Handles one event, and returns false if there was none.
 fn Session.handle_event(edit self, time_per_byte: Int = 0) -> Bool {
   event = @receiver.next() else {
-    expect @probe.laps.all(lap => lap.is_reported) and not @is_loss_due
+    expect @probe.laps.all(lap => lap.is_reported) and not @is_loss_due and not @is_discard_due
     return false
   }
 
@@ -150,6 +187,9 @@ fn Session.handle_event(edit self, time_per_byte: Int = 0) -> Bool {
 fn Session.note_loss(edit self, loss: Loss) {
   @is_after_loss = true
   @is_loss_due = false
+  expect loss.discarded or not @is_discard_due
+  @is_discard_due = false
+  if loss.discarded { @outcomes.add(:discarded) }
   if loss.overrun { @outcomes.add(:overrun) }
   if loss.queue_full { @outcomes.add(:queue_full) }
   if loss.joined_late { @outcomes.add(:joined_late) }
@@ -160,7 +200,7 @@ fn Session.note_loss(edit self, loss: Loss) {
 }
 
 fn Session.read_and_judge(edit self, take message: Message, kind: Outcome, time_per_byte: Int) {
-  expect not @is_loss_due
+  expect not @is_loss_due and not @is_discard_due
   var seen = List<u8>()
   size = @receiver.view(@probe, message).size()
   for index in 0..size {
@@ -187,6 +227,8 @@ fn Session.judge(edit self, seen: [u8], kind: Outcome) {
   expect seen == @sent[first..last + 1].flat_map(sent => sent)
   expect first == last or kind == :merged
   expect first == @expected or (first > @expected and @is_after_loss)
+  expect first >= @stale
+  if first > max(@expected, @maybe_stale) { @has_missed_fresh = true }
   @expected = last + 1
   @is_after_loss = false
   @outcomes.add(kind)
@@ -213,7 +255,7 @@ fn with_wrong_pauses(timing: Timing, edit rng: random.Rng) -> Timing {
   Timing { ..timing, pause_time, message_gap, response_time: rng.below(20) }
 }
 
-fn careless_session(seed: Int, has_delimiter: Bool) -> Set<Outcome> {
+fn careless_session(seed: Int, has_delimiter: Bool, discards: Bool = false) -> Set<Outcome> {
   var rng = random.new(seed)
   timing = random_timing(edit rng)
   ring_size = accepted_ring(2 + rng.below(40), timing)
@@ -244,10 +286,11 @@ fn careless_session(seed: Int, has_delimiter: Bool) -> Set<Outcome> {
   session.probe.counted = none
   session.receiver = Receiver(edit session.probe, config)
   session.is_after_loss = session.probe.uart.bytes_received > 0
+  if discards { session.polls_per_discard = 2 << session.rng.below(7) }
 
   while not session.probe.uart.is_finished() {
     session.wait(session.rng.below(if session.rng.below(50) == 0 { 600 } else { longest_wait }))
-    session.poll()
+    session.poll_or_discard()
     if session.rng.below(polls_per_read) == 0 { _ = session.handle_event(time_per_byte) }
   }
 
@@ -265,6 +308,20 @@ test "with a delimiter, nothing is wrong, merged or silently missing, whatever t
   expect not careless_session(seed, has_delimiter: true).has(:merged)
 }
 
+test "however late the program is, nothing from before a discard is offered after it" (seed: Int) {
+  _ = careless_session(seed, has_delimiter: each(true, false), discards: true)
+}
+
+test "careless sessions that discard reach every outcome" {
+  set_time_limit(120s)
+  var outcomes = Set<Outcome>()
+  for seed in 0..300 {
+    outcomes.add_all(careless_session(seed, has_delimiter: seed % 2 == 0, discards: true))
+  }
+
+  expect outcomes == Set.of(Outcome.all)
+}
+
 test "careless sessions reach every outcome" {
   set_time_limit(120s)
   var outcomes = Set<Outcome>()
@@ -272,7 +329,7 @@ test "careless sessions reach every outcome" {
     outcomes.add_all(careless_session(seed, has_delimiter: false))
   }
 
-  expect outcomes == Set.of(Outcome.all)
+  expect outcomes == Set.of(Outcome.all.filter(outcome => outcome != :discarded))
 }
 
 test "careless sessions with a delimiter reach every other outcome" {
@@ -282,7 +339,7 @@ test "careless sessions with a delimiter reach every other outcome" {
     outcomes.add_all(careless_session(seed, has_delimiter: true))
   }
 
-  expect outcomes == Set.of(Outcome.all.filter(outcome => outcome != :merged))
+  expect outcomes == Set.of(Outcome.all.filter(outcome => outcome is not :merged | :discarded))
 }
 
 type Absence = one_wait | short_waits | stalled_read
@@ -429,7 +486,7 @@ fn Session.take_turn(edit self, pace: Pace) {
   }
 
   @probe.uart.stall_reads(delays[..4])
-  @poll()
+  @poll_or_discard()
   @wait(delays[4])
   while (not pace.reads_late or @rng.below(32) == 0) and @handle_event() {}
 }
@@ -440,8 +497,13 @@ fn least_margin(ring_size: Size, timing: Timing, lag: Int, sleeps: Bool) -> Size
   margin_limit / timing.byte_time + 1
 }
 
+fn Session.expect_only_stale_missing(self) {
+  expect not @has_missed_fresh and max(@expected, @maybe_stale) == @sent.size
+  expect @outcomes.all(outcome => outcome is :intact | :discarded) and @receiver.is_synchronized()
+}
+
 // Each setting is the least that README.md allows, except that the ring may have bytes to spare.
-fn session_at_the_limits(seed: Int, sleeps: Bool, reads_late: Bool) {
+fn session_at_the_limits(seed: Int, sleeps: Bool, reads_late: Bool, discards: Bool = false) {
   var rng = random.new(seed)
   wait = 5 + short_or_long(edit rng)
 
@@ -464,9 +526,14 @@ fn session_at_the_limits(seed: Int, sleeps: Bool, reads_late: Bool) {
   expect sleeps or session.probe.uart.time <= timing.pause_time + timing.notice_delay + lag
 
   session.send_many(ring_size - 1 - sometimes(edit session.rng, ring_size - 2))
-  while not session.probe.uart.is_finished() { session.take_turn(pace) }
+  if discards { session.polls_per_discard = 2 << session.rng.below(6) }
+  while not session.probe.uart.is_finished() {
+    session.take_turn(pace)
+    expect session.receiver.is_synchronized()
+  }
 
   session.finish()
+  if discards { return session.expect_only_stale_missing() }
   expect session.outcomes.keys() == [:intact]
 }
 
@@ -479,7 +546,12 @@ test "a sleeper loses nothing in a rare session where a message ends during a re
 }
 
 // The ring, the queue and the margin are the least that README.md allows.
-fn delimited_session_at_the_limits(seed: Int, sleeps: Bool, reads_late: Bool) {
+fn delimited_session_at_the_limits(
+  seed: Int,
+  sleeps: Bool,
+  reads_late: Bool,
+  discards: Bool = false,
+) {
   var rng = random.new(seed)
   wait = 5 + short_or_long(edit rng)
   work = sometimes(edit rng, if sleeps { wait / 2 } else { wait })
@@ -507,16 +579,24 @@ fn delimited_session_at_the_limits(seed: Int, sleeps: Bool, reads_late: Bool) {
 
   var session = Session(rng, ring_size, config)
   session.send_many_delimited(longest)
+  if discards { session.polls_per_discard = 2 << session.rng.below(6) }
   while not session.probe.uart.is_finished() { session.take_turn(pace) }
 
   // A sleeper only polls again if there's a notice to wake it.
   if not sleeps or session.probe.uart.wait_for_notice(0) { session.take_turn(pace) }
   while session.handle_event() {}
+  if discards { return session.expect_only_stale_missing() }
   expect session.expected == session.sent.size and session.outcomes.keys() == [:intact]
 }
 
 test "a program at the limits for a delimiter gets every message and no report" (seed: Int) {
   delimited_session_at_the_limits(seed, each(true, false), each(true, false))
+}
+
+test "at the limits, a discard only costs the messages that had begun" (seed: Int) {
+  (sleeps, reads_late) = (each(true, false), each(true, false))
+  session_at_the_limits(seed, sleeps, reads_late, discards: true)
+  delimited_session_at_the_limits(seed, sleeps, reads_late, discards: true)
 }
 
 // A sleeper whose receiver is made late, on a busy line whose notices nobody has collected.
