@@ -129,7 +129,8 @@ pub fn Backlog.add_possible_lap(edit self) {
   @laps = proof_only(@laps + [start])
 }
 
-pub fn Backlog.add_message(
+// This is inline for speed, as it's called for every message.
+pub inline fn Backlog.add_message(
   edit self,
   start: ByteNumber,
   end: ByteNumber,
@@ -185,6 +186,9 @@ pub fn Backlog.take_loss(edit self) -> Loss? {
   claim every lap in old @laps {
     @laps.has(lap) or (result is some(loss) and loss.possible_lap)
   }
+
+  // This is the usual case, and setting up the loop would slow it down.
+  if @entries.size > 0 and not @is_lost(0) and @loss_before(0) == Loss {} { return none }
 
   count = @entries.size
   for dropped in 0..count {
