@@ -1,7 +1,7 @@
 // Times the receiver, and checks what it delivers, on long streams and large rings. The simulator
 // would take most of the time, so the hardware here writes a whole message at once.
 
-import serialring { Config, Delimiter, Message, Receiver }
+import serialring { Config, Delimiter, Loss, Message, Receiver }
 import ../hardware { Instant, Notices, Timing, Uart }
 
 const timing = Timing { byte_time: 100, pause_time: 200, message_gap: 1000, response_time: 0 }
@@ -126,6 +126,46 @@ fn run_delimited(name: Str, load: DelimitedLoad) {
   print_speed(name, start, load.messages)
 }
 
+// Before each reply, `stale` messages are discarded. A poll has seen the first half of them.
+fn run_discarding(name: Str, stale: Size, replies: Size) {
+  config = Config {
+    timing,
+    max_messages: stale,
+    rescue_size: 0,
+    rescue_margin: 0,
+    delimiter: Delimiter { byte: 0, starts_between_messages: true },
+  }
+
+  var uart = BurstUart { memory: List.filled(24 * stale + 256, u8(0)) }
+  var receiver = Receiver(edit uart, config)
+
+  start = Clock.monotonic()
+  for _ in 0..replies {
+    for number in 0..stale {
+      if number == stale / 2 { receiver.poll(edit uart) }
+      uart.receive(23, 'x')
+      uart.receive(1, 0)
+    }
+
+    receiver.discard(edit uart)
+    uart.receive(2, 'k')
+    uart.receive(1, 0)
+    receiver.poll(edit uart)
+    check_discarded(edit receiver)
+    check_next(edit receiver, edit uart, 2, 'k')
+  }
+
+  print_speed(name, start, replies * (stale + 1))
+}
+
+fn check_discarded(edit receiver: Receiver) {
+  event = receiver.next() else panic("a missing report")
+  match take event {
+    :message(_message) | :merged(_message) => panic("a stale message")
+    :lost(loss) => if loss != Loss { discarded: true } { panic("a wrong report") }
+  }
+}
+
 fn check_next(edit receiver: Receiver, edit uart: BurstUart, size: Size, sent: u8) {
   message = next_message(edit receiver)
   view = receiver.view(uart, message)
@@ -167,6 +207,9 @@ fn main() {
     ring_size: 1 << 24,
     bytes_per_poll: 12_000_000,
   })
+
+  run_discarding("a discard before each reply", stale: 2, replies: 1_000_000)
+  run_discarding("500,000 in a discard", stale: 500_000, replies: 6)
 
   // The first of these would take hours if each poll searched the whole of an unfinished message.
   long = DelimitedLoad {
