@@ -69,6 +69,9 @@ pub unique type Receiver {
 
   // Where the delimiters in front of the arriving message begin.
   padded_start: ProofOnly<ByteNumber>,
+
+  // How far the last discard reached.
+  discarded_to: ProofOnly<ByteNumber> = proof_only(0),
 } where latest.position < ring_size
   claim @backlog.ring_size == @ring_size
   claim @latest.started + @config.timing.clock_tick <= @latest.finished
@@ -81,6 +84,9 @@ pub unique type Receiver {
       and (every entry in @backlog.waiting() { lent.span.start <= entry.span.start })
       and every lap in @backlog.laps { lent.span.end() <= lap }
   }
+  // No message that's waiting or arriving began before the last discard.
+  claim @discarded_to <= @pending_from()
+  claim every entry in @backlog.waiting() { @discarded_to <= entry.span.start }
   // Wherever the next message begins, nothing before it is silently missing.
   claim match @phase {
     :joining => @backlog.can_resume_at(@examined())
@@ -267,15 +273,36 @@ pub fn Receiver.confirm(edit self, edit uart: any Uart, take message: Message) -
 // Throws away all that has arrived, and the rest of any message that's arriving. Unless that's only
 // delimiters, the next event reports it. The previous message has to be confirmed first.
 pub fn Receiver.discard(edit self, edit uart: any Uart) {
+  spec was = (old uart).truth()
+
+  // It only returns if no message is held, and then leaves none waiting.
+  claim (old @held) is none, @backlog.is_empty()
+
+  // `next` offers nothing from before `fresh_from`.
+  claim if (old self).is_in_step(was) and uart.truth().is_known { was.arrived <= @fresh_from() }
+
+  // Nothing counts as delivered or reported, so `next` still has to report every lap and loss.
+  claim @has_kept_up(old self, was, uart.truth())
+  claim if (old self).is_in_step(was) and uart.truth().is_known {
+    @delivered_to() == (old self).delivered_to()
+  }
+
+  claim @is_after_loss() == (old self).is_after_loss()
+
   if @held is not none { panic("confirm each message before discarding the input") }
 
   @catch_up(edit uart)
-  @discard_arriving()
-  @backlog.discard()
+  spec caught_up = self
+  @discard_examined()
+  proof keeping_up_adds_up(old self, was, caught_up, uart.truth(), self, uart.truth())
 }
 
-// The tail of a message mustn't pass as a whole one, so it's skipped when it comes.
-fn Receiver.discard_arriving(edit self) {
+fn Receiver.discard_examined(edit self) {
+  claim @backlog.is_empty(), @discarded_to == (old self).examined()
+  claim @backlog.laps == old @backlog.laps
+  claim if (old self).is_sound() { @is_sound() }
+
+  // The tail of a message mustn't pass as a whole one, so it's skipped when it comes.
   end = if @config.delimiter is none { @backlog.written } else { @searched }
   is_cut = @phase is :receiving(start) and start < end
   if is_cut or @has_skipped { @backlog.add_loss(Loss { discarded: true }) }
@@ -284,6 +311,8 @@ fn Receiver.discard_arriving(edit self) {
 
   // After a pause that couldn't be placed, there's no telling whether a message is still arriving.
   if @phase == :discarding and @framer.contents == :one_or_more { @phase = :skipping }
+  @backlog.discard()
+  @discarded_to = proof_only(end)
 }
 
 // Another receiver's message would be judged by this one's ring, and could pass as intact.
@@ -334,6 +363,7 @@ fn Receiver.try_one_rescue(edit self, edit uart: any Uart) -> Bool {
 inline fn Receiver.catch_up(edit self, edit uart: any Uart) {
   claim if (old self).is_in_step((old uart).truth()) and uart.truth().is_known {
     @truth.counted >= (old uart).truth().arrived
+      and @count_at(@examined()) >= (old uart).truth().arrived
   }
 
   claim @has_kept_up(old self, (old uart).truth(), uart.truth())

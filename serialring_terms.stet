@@ -51,6 +51,9 @@ spec fn Receiver.pending_from(self) -> ByteNumber {
 
 internal spec fn Receiver.arriving_from(self) -> Size { @count_at(@pending_from()) }
 
+// All the bytes before this one have been discarded, if they hadn't been delivered.
+internal spec fn Receiver.fresh_from(self) -> Size { @count_at(@discarded_to) }
+
 // Whether a report is waiting for a possible lap that began at byte `lap`.
 internal spec fn Receiver.owes_report(self, lap: Int) -> Bool {
   any number in @backlog.laps { @count_at(number) == lap }
@@ -65,6 +68,7 @@ internal spec fn Receiver.rightly_offers(self, message: Message, is_single: Bool
   @has_lent(message)
     and @truth.line.has_messages(@start_of(message), @end_of(message), is_single)
     and @has_accounted_up_to(@start_of(message))
+    and @fresh_from() <= @start_of(message)
     and @owes_no_report_before(@end_of(message))
 }
 

@@ -24,3 +24,10 @@ pub fn confirm(edit receiver: Receiver, edit uart: Replay, take message: Message
 
   receiver.confirm(edit uart, message)
 }
+
+pub fn discard(edit receiver: Receiver, edit uart: Replay) {
+  claim never allocates
+  claim never frees
+
+  receiver.discard(edit uart)
+}

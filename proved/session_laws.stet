@@ -1,4 +1,4 @@
-// Proves rules 1 to 4 and 7 of NOTES.md for a whole session, on any honest hardware. The program
+// Proves rules 1 to 4, 7 and 8 of NOTES.md for a whole session, on any honest hardware. The program
 // here makes the real calls, as late as it likes, and keeps its own account of what it has been
 // told. Each call of `holds` states a rule.
 
@@ -10,7 +10,7 @@ import ./replay { Replay }
 pub type Act = wait | poll | read_byte
 
 // If `next` returns a message, the program carries out the acts and then confirms it.
-pub type Turn = wait | poll | next(List<Act>)
+pub type Turn = wait | poll | discard | next(List<Act>)
 
 type Session {
   uart: Replay,
@@ -25,6 +25,9 @@ type Session {
 
   // How many laps had really passed by the last report of one.
   laps_reported: ProofOnly<Size>,
+
+  // How many bytes had really arrived by the last call of `discard`.
+  stale: ProofOnly<Size> = proof_only(0),
 }
 
 pub fn run(take uart: Replay, config: Config, turns: [Turn]) fails ConfigError {
@@ -44,9 +47,18 @@ pub fn run(take uart: Replay, config: Config, turns: [Turn]) fails ConfigError {
     match turn {
       :wait => session.uart.wait()
       :poll => session.receiver.poll(edit session.uart)
+      :discard => session.discard()
       :next(acts) => session.handle_event(acts)
     }
   }
+}
+
+fn Session.discard(edit self) {
+  proved require @agrees()
+  claim @agrees()
+
+  @stale = proof_only(@uart.truth().arrived)
+  @receiver.discard(edit @uart)
 }
 
 fn Session.handle_event(edit self, acts: [Act]) {
@@ -89,6 +101,9 @@ fn Session.read_and_judge(edit self, take message: Message, acts: [Act], is_sing
 
   // It isn't early or a repeat, and only delimiters are missing before it without a report.
   @holds(proof_only(line.is_blank(@expected, start) or (start > @expected and @is_after_loss)))
+
+  // None of it arrived before a discard.
+  @holds(proof_only(start >= @stale))
 
   // Every lap that began before it ended has been reported.
   @holds(
@@ -149,6 +164,7 @@ spec fn Session.agrees(self) -> Bool {
     @receiver.is_in_step(@uart.truth())
       and @receiver.delivered_to() == @expected
       and @receiver.is_after_loss() == @is_after_loss
+      and @stale <= @receiver.fresh_from()
       and @laps_reported <= @uart.truth().laps.size
       and every index, lap in @uart.truth().laps {
         index < @laps_reported or @receiver.owes_report(lap)

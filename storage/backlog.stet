@@ -274,11 +274,21 @@ pub fn Backlog.release(edit self, span: Span) -> Bool {
 
 // Drops every message. One loss then stands for them, and for all the losses around them.
 pub fn Backlog.discard(edit self) {
+  claim @is_empty()
+  claim @loss_at_end.discarded == (old @entries.size > 0 or old @loss_at_end != Loss {})
+
+  var loss = @loss_at_end
   for index in 0..@entries.size {
-    @add_loss(@loss_before(index).combined_with(Loss { overrun: @is_lost(index), discarded: true }))
+    invariant every entry in @waiting()[..index] {
+      if entry.loss_before.possible_lap { loss.possible_lap }
+    }
+
+    loss = loss.combined_with(@loss_before(index))
+    if @is_lost(index) { loss.overrun = true }
   }
 
-  if @loss_at_end != Loss {} { @loss_at_end.discarded = true }
+  if @entries.size > 0 or loss != Loss {} { loss.discarded = true }
+  @loss_at_end = loss
   @entries.clear()
   @rescue_area.clear()
   @next_to_rescue = 0

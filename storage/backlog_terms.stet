@@ -29,6 +29,11 @@ proof fn no_copy_to_drop(entries: [Entry], index: Int) {
 // The messages that are waiting, oldest first.
 pub spec fn Backlog.waiting(self) -> [Entry] { @entries.items() }
 
+// Whether all of the queue and the rescue area are free.
+pub spec fn Backlog.is_empty(self) -> Bool {
+  @waiting().is_empty() and @rescue_area.room() == @rescue_area.capacity()
+}
+
 // What the ring holds in the slots of `span`.
 pub spec fn bytes_at(ring: [u8], span: Span) -> [u8] {
   if ring.is_empty() or span.size > ring.size { return [] }
