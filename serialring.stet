@@ -292,9 +292,7 @@ pub fn Receiver.discard(edit self, edit uart: any Uart) {
   if @held is not none { panic("confirm each message before discarding the input") }
 
   @catch_up(edit uart)
-  spec caught_up = self
   @discard_examined()
-  proof keeping_up_adds_up(old self, was, caught_up, uart.truth(), self, uart.truth())
 }
 
 fn Receiver.discard_examined(edit self) {
@@ -302,15 +300,17 @@ fn Receiver.discard_examined(edit self) {
   claim @backlog.laps == old @backlog.laps
   claim if (old self).is_sound() { @is_sound() }
 
-  // The tail of a message mustn't pass as a whole one, so it's skipped when it comes.
   end = if @config.delimiter is none { @backlog.written } else { @searched }
   is_cut = @phase is :receiving(start) and start < end
   if is_cut or @has_skipped { @backlog.add_loss(Loss { discarded: true }) }
-  if is_cut { @phase = :discarding }
   @has_skipped = false
+
+  // The tail of a message mustn't pass as a whole one, so it's skipped when it comes.
+  if is_cut { @phase = :discarding }
 
   // After a pause that couldn't be placed, there's no telling whether a message is still arriving.
   if @phase == :discarding and @framer.contents == :one_or_more { @phase = :skipping }
+
   @backlog.discard()
   @discarded_to = proof_only(end)
 }

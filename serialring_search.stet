@@ -19,6 +19,8 @@ fn Receiver.search(edit self, edit uart: any Uart, delimiter: u8) {
   // that the ring holds now, and for a lap of new ones.
   for tries in 0..2 * @ring_size {
     invariant @searched >= old @searched + tries
+
+    // What each stretch keeps, all the stretches so far have kept.
     invariant @has_kept_up(old self, (old uart).truth(), uart.truth())
     invariant @has_only_looked_since(old self)
 
@@ -52,13 +54,11 @@ fn Receiver.search_stretch(edit self, edit uart: any Uart, delimiter: u8) {
 
   if @may_have_reached(edit uart, start) { @take_sample(edit uart) }
   spec checked = self
-  prove @has_kept_up(old self, was, uart.truth())
   proof if (old self).is_in_step(was) and uart.truth().is_known {
     rest_of_stretch_is_true(old self, was, self, stretch)
   }
 
   @pass_stretch(start, stretch)
-  proof keeping_up_adds_up(old self, was, checked, uart.truth(), self, uart.truth())
   proof looking_adds_up(old self, checked, self)
 }
 

@@ -31,6 +31,7 @@ proof fn stretch_is_as_sent(
 
   claim receiver.saw_truly(truth, stretch)
 
+  // The backlog's number for a byte and the line's lead to the same slot.
   start = receiver.count_at(receiver.searched)
   slot_after(receiver.searched, unsearched, ring.size)
   slot_after(start, unsearched, ring.size)
