@@ -49,6 +49,7 @@ fn main() {
 | `next` | Returns a `:message`, a `:merged` run of one or more whole messages, or a `:lost` report. |
 | `view` | Lends a message's bytes where they lie, as the slices `first` and `second`. |
 | `confirm` | Looks at the hardware again, and answers `:intact` or `:overwritten`. Code that forgets it doesn't compile. |
+| `discard` | Throws away all that has arrived, as [before a new request](#discarding-stale-input). |
 | `is_synchronized` | Says whether a boundary has been found. Until then, bytes are skipped and reported as lost. |
 
 For other hardware, implement the four methods of `Uart` in hardware.stet. The demo shows a rescue,
@@ -168,10 +169,71 @@ more than the time in the row "to queue them".
 For example, at 115,200 baud `byte_time` is 85,103 ns. With a ring of 256, messages of up to 82
 bytes and no notice delay, `lag` can be 14.6 ms on a timer, or 3.9 ms at every notice.
 
+### Discarding stale input
+
+Call `discard` before a request, so that a late reply to an earlier one isn't taken for the answer.
+
+```stet
+import serial/serialring { Config, Delimiter, Receiver }
+import serial/serialring/hardware { Timing, byte_time }
+import serial/serialring/simulator { Simulator }
+
+fn main() {
+  timing = Timing { byte_time: byte_time(115_200), pause_time: 200_000, message_gap: 200_000 }
+  var uart = Simulator(256, timing)
+  delimiter = Delimiter { byte: '\n', starts_between_messages: true }
+  var receiver = Receiver(edit uart, Config { timing, rescue_size: 0, rescue_margin: 0, delimiter })
+
+  // An earlier request timed out, and then its reply came.
+  uart.send("humidity 40\n")
+  uart.wait(5_000_000)
+
+  receiver.discard(edit uart)
+
+  // Send the request here. The simulator plays the other end, which answers it.
+  uart.send("temperature 21\n")
+  Console.print(wait_for_reply(edit receiver, edit uart) else "timed out")
+}
+
+fn wait_for_reply(edit receiver: Receiver, edit uart: Simulator) -> Text? {
+  for _ in 0..100 {
+    uart.wait(1_000_000)
+    receiver.poll(edit uart)
+    while receiver.next() is some(event) {
+      match take event {
+        :message(message) => {
+          text = receiver.view(uart, message).to_list().utf8_lossy()
+          if receiver.confirm(edit uart, message) == :intact { return text }
+        }
+        :merged(_messages) => panic("nothing is merged if there's a delimiter")
+        :lost(loss) => Console.print("lost messages: {loss}")
+      }
+    }
+  }
+
+  none
+}
+```
+
+- It throws away all that has arrived, whether or not it was polled or rescued, and frees the queue
+  and the rescue area. It never waits. For the limits above, it counts as a poll.
+- If that's anything but delimiters, the next event is a loss whose reason is `discarded`. Several
+  discards in a row give one report, which keeps any reasons that were waiting, such as a lap.
+- A receiver that was synchronized stays so, and the reply may begin just after the call. As at any
+  poll, a possible lap or an overrun can still cost it its place.
+- If a message is still arriving, the rest of it is thrown away too, or its tail would pass as a
+  whole message. So if a stale message never gets its delimiter, the reply is lost with it.
+- Without a delimiter, keep the limit "to tell messages apart" between requests too. Otherwise the
+  receiver may not know whether the stale message has ended, and then it's no longer synchronized.
+  Poll until `is_synchronized()` before you send the request, or a quick reply can be lost.
+
+A late reply that only begins after the call isn't discarded.
+
 ## What's proved
 
-These hold for any session of `poll`, `next`, `view` and `confirm`, however late the calls are and
-wherever they're interrupted, with a delimiter or without. proved/session_laws.stet states them.
+These hold for any session of `poll`, `next`, `view`, `confirm` and `discard`, however late the
+calls are and wherever they're interrupted, with a delimiter or without. proved/session_laws.stet
+states them.
 
 - All that was read of a message that's confirmed as intact is what was sent, whether it was read
   from the ring or the rescue area, and even with polls in between.
@@ -185,6 +247,7 @@ wherever they're interrupted, with a delimiter or without. proved/session_laws.s
   boundary that was found has been delivered, or a loss has been reported since the last intact one.
 - If a whole lap passes between two reads of the position, a `possible_lap` is reported before any
   later message, and before `next` returns none.
+- No byte that had arrived when `discard` was called is offered after it.
 
 They assume hardware that behaves as proved/truth.stet says, on a line that keeps its `Timing`. In
 particular, `response_time` has to be kept if it's given, and nothing else may collect the notices.
@@ -194,13 +257,16 @@ about pauses, so of the `Timing` only `byte_time`, `notice_delay` and `clock_tic
 
 Whatever the hardware does:
 
-- A rescued message keeps its bytes and its turn until it's confirmed, and is then `:intact`.
-- A message that's waiting is only dropped or refused once the receiver's count has come round to
-  its first byte. That count includes laps that couldn't be ruled out.
+- Unless it's discarded, a rescued message keeps its bytes and its turn until it's confirmed, and is
+  then `:intact`.
+- A message that's waiting is only dropped or refused by a discard, or once the receiver's count has
+  come round to its first byte. That count includes laps that couldn't be ruled out.
+- `discard` leaves the whole queue and rescue area free, and never returns while a message is held.
 - `next` only returns none if no message is waiting.
 - A search for delimiters leaves no byte that has been counted for a later call, unless the count
   goes up by more than a lap while it runs.
-- `poll`, `next`, `view` and `confirm` never allocate or free, unless your `Uart`'s methods do.
+- `poll`, `next`, `view`, `confirm` and `discard` never allocate or free, unless your `Uart`'s
+  methods do.
 - Every loop ends, no index is out of range and no sum overflows, in the simulator too. The
   package's own code only panics as listed below.
 
@@ -223,6 +289,9 @@ Your program's first release proves some of these claims again, which took 8 to 
 - With a delimiter, that delivery resumes at the first one that it can, and that a message is
   offered by the poll that finds it. tests/delimiters.tests compares each poll's events with a plain
   model.
+- That a discard costs a prompt program only the messages that had begun, and leaves it
+  synchronized. The same sessions at the limits check that. That it gives one `discarded` report, or
+  none if there was nothing to throw away, is checked by examples and the plain model.
 - That a search takes time in proportion to the new bytes alone. test/load.stet polls after each
   byte of a 16 MB message, and finds 500,000 messages in one poll.
 - The reasons that a loss gives, apart from a real lap's, and that a loss is the very next event
@@ -235,7 +304,7 @@ Your program's first release proves some of these claims again, which took 8 to 
 - That the simulator behaves as the proofs assume, in tests/truth.tests. Nothing checks that of your
   own `Uart`, and nothing has been run on real hardware.
 
-test/load.stet runs 50 million messages through the built code. Polling for a message, viewing it
+test/load.stet runs over 50 million messages through the built code. Polling for a message, viewing it
 and confirming it took about 35 ns, or 50 ns with a rescue, or 55 ns with a delimiter. A search
 reads the clock once more for each message, and looks at the hardware again if that can't rule out
 an overwrite.
@@ -250,7 +319,7 @@ long its messages are, so the limits in the table are yours to keep. It allocate
 `max_messages` and `rescue_size` at once, and the program stops if memory runs out. It's a panic if:
 
 - The clock goes back, the position is outside the ring, or the ring changes size.
-- `next` is called before the last message is confirmed.
+- `next` or `discard` is called before the last message is confirmed.
 - `view` or `confirm` is given any message but the one that the receiver has lent. Two mix-ups can
   go unnoticed, and make wrong bytes pass as intact: passing another UART whose ring is the same
   size, and swapping two messages that are held at once, with the same size and place in the stream.
