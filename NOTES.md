@@ -4,7 +4,8 @@
 - **A discard in the middle of a message.** The ticket lets a reply begin just after the call, but
   offering the tail of a stale message would break rules 1 and 7. So the rest of that message is
   thrown away too, and so is a reply that can't be told from it: one that follows a stale message
-  with no delimiter, or a pause that the program polled too late to place. Is that acceptable?
+  that never got its delimiter, or a pause that the program polled too late to place. Is that
+  acceptable?
 - **A pattern that lists every field of `Loss`.** The ticket asks for a new reason, and for old
   programs to compile. A pattern that names all four old reasons, with no `..`, now has to add one.
 
