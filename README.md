@@ -304,8 +304,8 @@ Your program's first release proves some of these claims again, which took 8 to 
 - That the simulator behaves as the proofs assume, in tests/truth.tests. Nothing checks that of your
   own `Uart`, and nothing has been run on real hardware.
 
-test/load.stet runs over 50 million messages through the built code. Polling for a message, viewing it
-and confirming it took about 35 ns, or 50 ns with a rescue, or 55 ns with a delimiter. A search
+test/load.stet runs over 50 million messages through the built code. Polling for a message, viewing
+it and confirming it took about 35 ns, or 50 ns with a rescue, or 55 ns with a delimiter. A search
 reads the clock once more for each message, and looks at the hardware again if that can't rule out
 an overwrite.
 
