@@ -243,41 +243,46 @@ states them.
   between two successive delimiters, or between the promised start and the first, even if the
   hardware overwrites bytes as they're searched.
 - Intact messages come in order, and none comes twice. If anything but delimiters is missing between
-  two, a loss is reported between them. When `next` returns none, every message up to the last
-  boundary that was found has been delivered, or a loss has been reported since the last intact one.
+  two, a loss is reported between them.
+- When `next` returns none, every message whose end has been found has been delivered, or a loss has
+  been reported since the last intact one.
 - If a whole lap passes between two reads of the position, a `possible_lap` is reported before any
   later message, and before `next` returns none.
 - No byte that had arrived when `discard` was called is offered after it.
 
-They assume hardware that behaves as proved/truth.stet says, on a line that keeps its `Timing`. In
-particular, `response_time` has to be kept if it's given, and nothing else may collect the notices.
-They start from the moment that the receiver is made, and don't cover one that's made when a pause
-notice has already waited for longer than `response_time`. With a delimiter they assume nothing
-about pauses, so of the `Timing` only `byte_time`, `notice_delay` and `clock_tick` have to be kept.
+They assume that:
+
+- The hardware behaves as proved/truth.stet says. Every call is given the same UART, and nothing
+  else collects its notices.
+- The line keeps its `Timing`. With a delimiter, only `byte_time`, `notice_delay` and `clock_tick`
+  matter.
+- Your program keeps the promises that it gives. `starts_between_messages` has to be true of the
+  line. Without a delimiter, no pause notice may wait longer than a `response_time` that you give,
+  even between requests or before the receiver is made.
 
 Whatever the hardware does:
 
 - Unless it's discarded, a rescued message keeps its bytes and its turn until it's confirmed, and is
   then `:intact`.
-- A message that's waiting is only dropped or refused by a discard, or once the receiver's count has
-  come round to its first byte. That count includes laps that couldn't be ruled out.
+- Any other message that's waiting is only lost to a discard, or once the position has come round to
+  its first byte. A lap that can't be ruled out counts as coming round.
 - `discard` leaves the whole queue and rescue area free, and never returns while a message is held.
 - `next` only returns none if no message is waiting.
-- A search for delimiters leaves no byte that has been counted for a later call, unless the count
-  goes up by more than a lap while it runs.
+- A search for delimiters covers every byte that the receiver knows has arrived, unless more than a
+  lap arrives while it runs, or seems to.
 - `poll`, `next`, `view`, `confirm` and `discard` never allocate or free, unless your `Uart`'s
   methods do.
 - Every loop ends, no index is out of range and no sum overflows, in the simulator too. The
-  package's own code only panics as listed below.
+  package's own code can only panic at [its own checks](#whats-checked-at-run-time).
 
-For a prompt program, whatever its tick and notice delay:
+Two more rule out false alarms, whatever the tick and notice delay:
 
-- No lap is flagged if it keeps the limit "to rule out a lap" for its way of polling.
+- No lap is flagged if a program keeps the limit "to rule out a lap" for its way of polling.
 - With any settings that are accepted, none is flagged between two polls at the same instant, even
   if the clock ticks just then.
 
-Those two are proved of the judgment between two samples. That a prompt program's polls give such
-samples is only tested.
+Those two are proved of the function that judges a lap from two looks at the hardware. That they
+carry over to a whole program's polls is only tested.
 
 Your program's first release proves some of these claims again, which took 8 to 16 seconds.
 
@@ -285,7 +290,10 @@ Your program's first release proves some of these claims again, which took 8 to 
 
 - That a prompt program gets every message and no report. The proofs don't say that every boundary
   is found, or that a message in danger is rescued in time. tests/sessions.tests runs both ways of
-  polling right at the limits above, with a delimiter and without.
+  polling right at the limits above, with a delimiter and without. With a delimiter it sizes
+  `max_messages` for a sender at full speed. At every notice, a queue that's sized for a slower
+  sender can lose messages, as REVIEWS.md shows.
+- That the checks at run time never panic in a program that uses the receiver correctly.
 - With a delimiter, that delivery resumes at the first one that it can, and that a message is
   offered by the poll that finds it. tests/delimiters.tests compares each poll's events with a plain
   model.
