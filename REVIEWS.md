@@ -58,3 +58,59 @@ otherwise, a case has the discard ticket's settings.
    - Giving `view` another UART with a ring of the same size gave "open" for "shut".
 5. **A full queue of rescued messages is slow.** With 100,000 rescued and waiting, polling for
    100,000 more took 10 s. With 10,000 of each it took 0.1 s.
+
+## 2027-01-08, at 31b94a1
+
+This review looked where the one above didn't. It found one small bug, which needs a broken promise
+of `response_time`. The code hasn't changed, so the bug above is still open.
+
+### What was tried
+All of it was from users' projects, which aren't committed.
+
+- A `Uart` on a port, built as a C library, with a second thread that overwrote the ring during
+  searches, rescues and reads. About 8,000 careless sessions, with any byte as the delimiter or
+  none, gave 7.8 million intact messages. None was wrong, stale or silently missing.
+- The same 100,000 random sessions on this code and on af5d285, from before `discard`. The events
+  were identical, and that commit's load test is no slower now, within the machine's noise.
+- Those sessions again with every time a billion times longer and the clock near its limit, which
+  changed no event.
+- Eight ways to drop a message, confirm it twice or use its view after `confirm`. None compiles.
+- A release with two kinds of `Uart`, one of which allocates and waits, and `stet prove deps`.
+
+### Bug: after a discard and an overrun, delivery resumes in the middle of a message
+**Input.** Use the discard ticket's timing with no delimiter, a `response_time` of 2,000 ns and a
+ring of 16. Poll every 1,000 ns through 20,000 ns of silence, and then send "stale reply!",
+"do not open" and "ok". Go on polling until 10 bytes have arrived, and discard. Oversleep for
+18,000 ns, by when 19 bytes have arrived and overrun the first message. Then poll and read every
+1,000 ns.
+
+**The right answer** is a report, and "ok". SPEC.md says that after an overrun, delivery resumes only
+at a message boundary. The oversleep breaks the promise, but NOTES.md says that `response_time`
+isn't used to find the first boundary "after the arriving message is overrun", and makes no
+exception for a discard. Without the discard, the same input gives "the ring was overrun", and "ok".
+
+**What it did.** It gave "the input was discarded", then "open" as an intact `:message`, and "ok".
+
+### For the owner to decide
+These are further gaps that could hurt a user. Unless it says otherwise, a case has the discard
+ticket's settings.
+
+1. **Settings are accepted with which polling at every notice can't work.** With no delimiter, set
+   `message_gap` to `pause_time`, as hardware.stet advises for a sender that promises nothing, and
+   `response_time` to 0. With a ring of 1,024, 100 messages that were 100 ms apart gave no event at
+   all, while `is_synchronized()` was true. README.md leaves the limits to the user, but here the
+   settings alone show that `lag < quiet` can't hold.
+2. **`clock_tick` and `notice_delay` default to 0, so leaving one out is a promise.** Both cases
+   gave wrong messages as intact, with no report.
+   - With a real tick of 1 ms, a ring of 16 and one late poll, "please do not ever open\n" gave
+     "er open". So did an exact clock when other code cleared the notices, as a handler might.
+   - With notices 13,000 ns late and no delimiter, a prompt program got "old", "do not " and "open"
+     for "old" and "do not open".
+3. **The first gap of the review above doesn't need a prompt.** With a delimiter of `'\r'` and
+   replies that end in `"\r\n"`, a discard before each request also loses every reply but the first.
+4. **An old program can stop compiling,** as NOTES.md's second open question says. A pattern that
+   lists the four old fields of `Loss` is refused.
+5. **A `Uart` can't get its ring from a port.** `fn ring(self) -> [u8] { Dma.memory() }` is refused
+   as `borrow-escapes`. Passing the memory in from C worked, but Stet's rules for C say not to change
+   what a call has borrowed. SPEC.md only asks for simulated hardware, but README.md invites other
+   hardware and doesn't mention this.
