@@ -3,13 +3,14 @@
 
 set -eu
 
-settings="notice_delay clock_tick"
-all_settings="byte_time pause_time message_gap notice_delay clock_tick"
+# These are all of Timing's fields, apart from any that defaults to none, and so promises nothing.
+settings=$(sed -n '/^pub data Timing {/,/^}/ { /= none,/d; s/^  \([a-z_]*\):.*/\1/p; }' hardware.stet)
+[ -n "$settings" ]
 
 # Checks a program whose Timing has every setting but the one that's named.
 check_without() {
   fields=""
-  for field in $all_settings; do
+  for field in $settings; do
     if [ "$field" != "$1" ]; then fields="$fields $field: 0,"; fi
   done
 
