@@ -17,7 +17,14 @@ import serial/serialring/simulator { Simulator }
 
 fn main() {
   // Times are in nanoseconds.
-  timing = Timing { byte_time: byte_time(115_200), pause_time: 200_000, message_gap: 2_000_000 }
+  timing = Timing {
+    byte_time: byte_time(115_200),
+    pause_time: 200_000,
+    message_gap: 2_000_000,
+    notice_delay: 10_000,
+    clock_tick: 1_000,
+  }
+
   var uart = Simulator(256, timing)
   var receiver = Receiver(edit uart, Config { timing, rescue_size: 64, rescue_margin: 32 })
   uart.send("hello", delay: 2_000_000)
@@ -54,6 +61,20 @@ fn main() {
 
 For other hardware, implement the four methods of `Uart` in hardware.stet. The demo shows a rescue,
 a lap and an overwrite: `stet build demo/main.stet -o tmp/demo && tmp/demo`.
+
+### The clock tick and the notice delay
+
+Both have to be stated, even if they're 0, or the program doesn't compile.
+
+- `clock_tick` is the most that your `Uart`'s `now` can be behind the true time. For a clock that
+  counts milliseconds it's 1,000,000. If an interrupt does the counting, add the longest that the
+  interrupt can be held up.
+- `notice_delay` is the longest from the halfway point, the end or a pause until `collect_notices`
+  would return that notice. Take it from the hardware's data sheet, and if a handler passes notices
+  on, add the longest that it can take. The time until your program polls doesn't count.
+
+If in doubt, round up. Too large a value can only cost messages, or have the settings refused. Too
+small a value can make a wrong message pass as intact, with no report.
 
 ### The smallest ring
 
@@ -112,7 +133,14 @@ import serial/serialring/hardware { Timing, byte_time }
 import serial/serialring/simulator { Simulator }
 
 fn main() {
-  timing = Timing { byte_time: byte_time(115_200), pause_time: 200_000, message_gap: 200_000 }
+  timing = Timing {
+    byte_time: byte_time(115_200),
+    pause_time: 200_000,
+    message_gap: 200_000,
+    notice_delay: 10_000,
+    clock_tick: 1_000,
+  }
+
   var uart = Simulator(256, timing)
 
   // Leave out starts_between_messages if the other end may be sending already.
@@ -179,7 +207,14 @@ import serial/serialring/hardware { Timing, byte_time }
 import serial/serialring/simulator { Simulator }
 
 fn main() {
-  timing = Timing { byte_time: byte_time(115_200), pause_time: 200_000, message_gap: 200_000 }
+  timing = Timing {
+    byte_time: byte_time(115_200),
+    pause_time: 200_000,
+    message_gap: 200_000,
+    notice_delay: 10_000,
+    clock_tick: 1_000,
+  }
+
   var uart = Simulator(256, timing)
   delimiter = Delimiter { byte: '\n', starts_between_messages: true }
   var receiver = Receiver(edit uart, Config { timing, rescue_size: 0, rescue_margin: 0, delimiter })
@@ -255,7 +290,7 @@ They assume that:
 - The hardware behaves as proved/truth.stet says. Every call is given the same UART, and nothing
   else collects its notices.
 - The line keeps its `Timing`. With a delimiter, only `byte_time`, `notice_delay` and `clock_tick`
-  matter.
+  matter. The last two may be larger than they need to be.
 - Your program keeps the promises that it gives. `starts_between_messages` has to be true of the
   line. Without a delimiter, no pause notice may wait longer than a `response_time` that you give,
   even between requests or before the receiver is made.

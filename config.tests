@@ -1,4 +1,11 @@
-const timing = Timing { byte_time: 10, pause_time: 11, message_gap: 11 }
+const timing = Timing {
+  byte_time: 10,
+  pause_time: 11,
+  message_gap: 11,
+  notice_delay: 0,
+  clock_tick: 0,
+}
+
 const least = Config { timing, max_messages: 1, rescue_size: 0, rescue_margin: 0 }
 
 test "the smallest settings that work are accepted, and anything less is refused" {
@@ -19,7 +26,7 @@ test "the smallest settings that work are accepted, and anything less is refused
 test "a lap whose time would overflow is refused" {
   slow = Config {
     ..least,
-    timing: Timing { byte_time: 1 << 50, pause_time: 1 << 51, message_gap: 1 << 51 },
+    timing: Timing { ..timing, byte_time: 1 << 50, pause_time: 1 << 51, message_gap: 1 << 51 },
   }
 
   expect slow.check(256) succeeds

@@ -58,11 +58,12 @@ pub data Timing {
   // If the sender promises nothing, this is pause_time.
   message_gap: Nanos,
 
-  // The longest that the hardware takes to raise a notice.
-  notice_delay: Nanos = 0,
+  // The longest that the hardware takes to raise a notice. Neither this nor clock_tick has a
+  // default, since a value that's too small can make a wrong message pass as intact.
+  notice_delay: Nanos,
 
   // The most that the clock can be behind the true time.
-  clock_tick: Nanos = 0,
+  clock_tick: Nanos,
 
   // The longest that a raised notice waits to be collected, if the program can promise that. One
   // that sleeps between notices needs it, or any pause notice might be two that have merged.

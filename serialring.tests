@@ -3,7 +3,14 @@ import tasks
 import ./hardware { Instant, Nanos, Notices, Timing, Uart }
 import ./simulator { Simulator }
 
-const timing = Timing { byte_time: 10, pause_time: 20, message_gap: 100 }
+const timing = Timing {
+  byte_time: 10,
+  pause_time: 20,
+  message_gap: 100,
+  notice_delay: 0,
+  clock_tick: 0,
+}
+
 const plain = Config { timing, rescue_size: 0, rescue_margin: 0 }
 const rescuing = Config { timing, rescue_size: 8, rescue_margin: 4 }
 

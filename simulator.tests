@@ -1,7 +1,13 @@
 import sim
 import tasks
 
-const timing = Timing { byte_time: 10, pause_time: 20, message_gap: 100 }
+const timing = Timing {
+  byte_time: 10,
+  pause_time: 20,
+  message_gap: 100,
+  notice_delay: 0,
+  clock_tick: 0,
+}
 
 test "bytes go around the ring, over whatever was there" {
   var uart = Simulator(4, timing)

@@ -2,7 +2,13 @@ import ../simulator { Simulator }
 import ./laps { advance_between }
 import ./sample { read_sample }
 
-const usual = Timing { byte_time: 10, pause_time: 20, message_gap: 100 }
+const usual = Timing {
+  byte_time: 10,
+  pause_time: 20,
+  message_gap: 100,
+  notice_delay: 0,
+  clock_tick: 0,
+}
 
 // Two messages arrive, at 110 to 140 and at 240 to 270. The result has a character for the sample
 // at each time: "1" for a boundary after one message, "+" after one or more, and "." for neither.

@@ -2,7 +2,14 @@ import ../hardware { Nanos, Notices }
 import ../simulator { Simulator }
 import ./sample { read_sample }
 
-const timing = Timing { byte_time: 10, pause_time: 20, message_gap: 100 }
+const timing = Timing {
+  byte_time: 10,
+  pause_time: 20,
+  message_gap: 100,
+  notice_delay: 0,
+  clock_tick: 0,
+}
+
 const both = Notices { halfway: true, end: true }
 
 // The advance in a ring of 16 bytes, and whether it may have included a lap.

@@ -11,6 +11,7 @@ const timing = Timing {
   pause_time: 200_000,
   message_gap: 2 * millisecond,
   notice_delay: 50_000,
+  clock_tick: 0,
 }
 
 fn main() {

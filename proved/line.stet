@@ -23,7 +23,7 @@ pub data Line {
     and notices.size == arrivals.size
 
 pub spec fn Line.empty() -> Line {
-  timing = Timing { byte_time: 0, pause_time: 0, message_gap: 0 }
+  timing = Timing { byte_time: 0, pause_time: 0, message_gap: 0, notice_delay: 0, clock_tick: 0 }
   Line { timing, ring_size: 2, bytes: [], arrivals: [], is_last: [], notices: [] }
 }
 

@@ -4,7 +4,14 @@
 import serialring { Config, Delimiter, Loss, Message, Receiver }
 import ../hardware { Instant, Notices, Timing, Uart }
 
-const timing = Timing { byte_time: 100, pause_time: 200, message_gap: 1000, response_time: 0 }
+const timing = Timing {
+  byte_time: 100,
+  pause_time: 200,
+  message_gap: 1000,
+  notice_delay: 0,
+  clock_tick: 0,
+  response_time: 0,
+}
 
 type BurstUart {
   memory: List<u8>,

@@ -5,7 +5,14 @@ import serialring { Config, Delimiter, Loss, Receiver }
 import ../hardware { Nanos, Timing, byte_time }
 import ../simulator { Simulator }
 
-const timing = Timing { byte_time: 1000, pause_time: 3000, message_gap: 10_000 }
+const timing = Timing {
+  byte_time: 1000,
+  pause_time: 3000,
+  message_gap: 10_000,
+  notice_delay: 0,
+  clock_tick: 0,
+}
+
 const newline = Delimiter { byte: '\n', starts_between_messages: true }
 const usual = Config { timing, rescue_size: 0, rescue_margin: 0, delimiter: newline }
 const second = 1_000_000_000
@@ -129,6 +136,14 @@ test "after an exact lap, nothing in the ring is new" {
   expect program.receive("open\ngo\n") == ["go"]
 }
 
+test "a late poll gives a report and no tail, unless the clock is too coarse to be accepted" {
+  coarse = Config { ..usual, timing: Timing { ..timing, clock_tick: 1_000_000 } }
+  expect Program(16, coarse) fails :lap_too_short
+
+  var program = Program()
+  expect program.receive_at_once("please do not ever open\n") == [possible_lap]
+}
+
 test "delimiters take no room in the rescue area or the queue" {
   var program = Program(16, Config { ..usual, rescue_size: 6, rescue_margin: 4 })
   program.uart.send("abc\ndef\n" + "\n".repeat(40))
@@ -168,6 +183,7 @@ test "300 lines with no pause all come, on a timer or at every notice" {
     byte_time: byte_time(115_200),
     pause_time: 200_000,
     message_gap: 200_000,
+    notice_delay: 0,
     clock_tick: 1_000_000,
   }
 

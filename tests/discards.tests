@@ -6,7 +6,14 @@ import tasks
 import ../hardware { Nanos, Timing }
 import ../simulator { Simulator }
 
-const timing = Timing { byte_time: 1000, pause_time: 3000, message_gap: 10_000 }
+const timing = Timing {
+  byte_time: 1000,
+  pause_time: 3000,
+  message_gap: 10_000,
+  notice_delay: 0,
+  clock_tick: 0,
+}
+
 const pauses = Config { timing, rescue_size: 0, rescue_margin: 0 }
 
 const lines = Config {

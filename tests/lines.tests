@@ -14,6 +14,7 @@ const fast = Line {
     byte_time: byte_time(921_600),
     pause_time: 50 * microsecond,
     message_gap: 10 * millisecond,
+    notice_delay: 0,
     clock_tick: millisecond,
   },
   message_size: 16,
@@ -25,6 +26,7 @@ const coarse_clock = Line {
     byte_time: byte_time(115_200),
     pause_time: 200 * microsecond,
     message_gap: 100 * millisecond,
+    notice_delay: 0,
     clock_tick: 10 * millisecond,
   },
   message_size: 16,
@@ -37,6 +39,7 @@ const late_notices = Line {
     pause_time: 200 * microsecond,
     message_gap: 1600 * microsecond,
     notice_delay: 500 * microsecond,
+    clock_tick: 0,
   },
   message_size: 1,
   poll_interval: 800 * microsecond,
