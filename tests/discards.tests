@@ -74,6 +74,17 @@ fn Program.events(edit self) -> List<Text> {
   events
 }
 
+// Waits, and reads each event at once.
+fn Program.read_for(edit self, time: Nanos) -> List<Text> {
+  var events = @events()
+  for _ in 0..time by 1000 {
+    @wait(1000)
+    events += @events()
+  }
+
+  events
+}
+
 test "stale messages give one report, whether or not a poll has seen them" {
   var program = Program()
   program.is_polling = each(true, false)
@@ -182,6 +193,23 @@ test "a sleeper needs no timer to find the end of a message that a discard cuts"
   program.discard()
   while program.uart.wait_for_notice(100_000) { program.receiver.poll(edit program.uart) }
   expect program.events() == [discarded, "ok"]
+}
+
+// Discards 10 bytes into the first of three messages, and then doesn't poll for a while.
+fn events_after_oversleeping(time: Nanos) -> List<Text> {
+  var program = Program(Config { ..pauses, timing: Timing { ..timing, response_time: 2000 } }, 16)
+  program.wait(20_000)
+  for message in ["stale reply!", "do not open", "ok"] { program.uart.send(message) }
+  program.wait_for_bytes(10)
+  program.discard()
+  program.uart.wait(time)
+  program.receiver.poll(edit program.uart)
+  program.read_for(50_000)
+}
+
+test "a sleeper that oversleeps until a cut message is overrun doesn't resume at a tail" {
+  expect events_after_oversleeping(0) == [discarded, "do not open", "ok"]
+  expect events_after_oversleeping(18_000) == [discarded, "ok"]
 }
 
 test "after a pause that wasn't polled in time, it takes a silence to find a boundary" {
