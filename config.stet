@@ -61,6 +61,10 @@ pub fn Config.check(self, ring_size: Size) fails ConfigError {
   if @timing.time_for(ring_size) <= 2 * blind_time { fail :lap_too_short }
 }
 
+internal fn Config.relies_on_response_time(self) -> Bool {
+  @delimiter is none and @timing.response_time is not none
+}
+
 // All that the proofs assume of the settings, given how things stand as the receiver is made.
 internal spec fn Config.is_true_to(self, truth: Truth) -> Bool {
   is_start_promised = @delimiter is some(delimiter) and delimiter.starts_between_messages

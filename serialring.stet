@@ -78,6 +78,11 @@ pub unique type Receiver {
   claim @held is none or @held == @lent?.span
   claim @searched <= @backlog.written, every lap in @backlog.laps { lap < @searched }
   claim not @backlog.is_overrun(@pending_from())
+  // Once the arriving message is overrun, response_time isn't trusted to say where it ends.
+  claim if @config.relies_on_response_time() and @is_synchronized() {
+    not @backlog.is_overrun(@padded_start)
+  }
+  claim if @config.delimiter is none and @phase is :receiving(start) { start == @padded_start }
   // Nothing gets in front of a message once it has been lent.
   claim if @lent is some(lent) {
     lent.span.end() <= @pending_from()

@@ -632,6 +632,8 @@ fn Session.oversleep(edit self) {
 test "a sleeper that has lost its place finds a real boundary, however late it is" (seed: Int) {
   var (session, pace) = sleeper_on_busy_line(seed)
   session.send_many(1 + session.rng.below(40))
+  discards = each(false, true)
+  if discards { session.polls_per_discard = 2 << session.rng.below(3) }
   while not session.probe.uart.is_finished() {
     if session.rng.below(8) == 0 { session.oversleep() }
     if not session.receiver.is_synchronized() { session.wait(short_or_long(edit session.rng)) }
