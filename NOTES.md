@@ -14,7 +14,8 @@ All but rule 7 hold with a delimiter or without one.
 
 1. A message confirmed as intact is exactly what was sent, with nothing overwritten during reading.
 2. If a lost lap can't be ruled out, it is reported.
-3. After an overrun, delivery resumes only at a message boundary.
+3. After an overrun, delivery resumes only at a message boundary, with or without a discard. After
+   a lap, or an overrun of the message that's arriving, that's so even if `response_time` is broken.
 4. Messages come in the order they were sent, none comes twice, and none goes missing unless a loss
    is reported in its place.
 5. A program whose settings are accepted, and that keeps README.md's limits for either way of
@@ -33,6 +34,8 @@ All but rule 7 hold with a delimiter or without one.
 - A lap that can't be ruled out is treated as real, and costs every message that's still in the ring.
 - `response_time` isn't used to find the first boundary, or the first after a lap or after the
   arriving message is overrun. That can cost a prompt sleeper one more message.
+- If a message that a discard cut is then overrun, there's no further report. That only costs the
+  receiver its place if it has a `response_time` and no delimiter.
 - One loss report covers everything up to the next message. It doesn't say how much is missing.
 - Only complete messages are rescued, oldest first. One that doesn't fit yet makes those behind it
   wait, and one that's larger than the whole rescue area is passed over.

@@ -303,6 +303,8 @@ Whatever the hardware does:
   its first byte. A lap that can't be ruled out counts as coming round.
 - `discard` leaves the whole queue and rescue area free, and never returns while a message is held.
 - `next` only returns none if no message is waiting.
+- A receiver that has a `response_time` and no delimiter is never synchronized once it has counted a
+  ring of bytes since its last boundary, even if a discard has cut that message.
 - A search for delimiters covers every byte that the receiver knows has arrived, unless more than a
   lap arrives while it runs, or seems to.
 - `poll`, `next`, `view`, `confirm` and `discard` never allocate or free, unless your `Uart`'s
@@ -341,8 +343,8 @@ Your program's first release proves some of these claims again, which took 8 to 
   after `:overwritten`. Random sessions with late polls, late notices and stalled reads are judged
   against what was really sent.
 - That a receiver which is joining or has lost its place resumes at a real boundary even if
-  `response_time` is broken. A boundary that's found without that promise is proved to be real, but
-  that the receiver does without it at those times is only tested.
+  `response_time` is broken, with discards or without. A boundary that's found without that promise
+  is proved to be real, but that the receiver does without it at those times is only tested.
 - That `byte_time` rounds down, so that the line is never faster than assumed.
 - That the simulator behaves as the proofs assume, in tests/truth.tests. Nothing checks that of your
   own `Uart`, and nothing has been run on real hardware.

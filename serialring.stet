@@ -38,9 +38,9 @@ pub type Event = message(Message) | merged(Message) | lost(Loss)
 pub type Verdict = intact | overwritten
 
 // A receiver is `joining` until its first boundary, and `skipping` from a loss to the next one.
-// `receiving` holds the number of the first byte of the message that's arriving. While it's
+// The others hold the number of the first byte of the message that's arriving. While it's
 // `discarding`, it hasn't lost its place, but skips the rest of a message that a discard cut.
-type Phase = joining | skipping | discarding | receiving(ByteNumber)
+type Phase = joining | skipping | discarding(ByteNumber) | receiving(ByteNumber)
 
 pub unique type Receiver {
   config: Config,
@@ -82,7 +82,9 @@ pub unique type Receiver {
   claim if @config.relies_on_response_time() and @is_synchronized() {
     not @backlog.is_overrun(@padded_start)
   }
-  claim if @config.delimiter is none and @phase is :receiving(start) { start == @padded_start }
+  claim if @config.delimiter is none and @phase is :receiving(start) | :discarding(start) {
+    start == @padded_start
+  }
   // Nothing gets in front of a message once it has been lent.
   claim if @lent is some(lent) {
     lent.span.end() <= @pending_from()
@@ -95,7 +97,8 @@ pub unique type Receiver {
   // Wherever the next message begins, nothing before it is silently missing.
   claim match @phase {
     :joining => @backlog.can_resume_at(@examined())
-    :skipping | :discarding => @backlog.ends_in_loss() and @backlog.last_gap_start() <= @examined()
+    :skipping | :discarding(_) =>
+      @backlog.ends_in_loss() and @backlog.last_gap_start() <= @examined()
     :receiving(start) =>
       @padded_start <= start <= @examined() and @backlog.can_resume_at(@padded_start)
   }
@@ -133,7 +136,7 @@ pub fn Receiver.new(edit uart: any Uart, config: Config) -> Receiver fails Confi
 }
 
 // Whether the receiver knows where the current message began. If it doesn't, it skips bytes.
-pub fn Receiver.is_synchronized(self) -> Bool { @phase is :receiving(_) | :discarding }
+pub fn Receiver.is_synchronized(self) -> Bool { @phase is :receiving(_) | :discarding(_) }
 
 // Catches up with the hardware, and rescues the messages that are in danger. This may be called
 // while a message is being read.
@@ -306,15 +309,17 @@ fn Receiver.discard_examined(edit self) {
   claim if (old self).is_sound() { @is_sound() }
 
   end = if @config.delimiter is none { @backlog.written } else { @searched }
-  is_cut = @phase is :receiving(start) and start < end
-  if is_cut or @has_skipped { @backlog.add_loss(Loss { discarded: true }) }
+  if @has_skipped { @backlog.add_loss(Loss { discarded: true }) }
   @has_skipped = false
 
   // The tail of a message mustn't pass as a whole one, so it's skipped when it comes.
-  if is_cut { @phase = :discarding }
+  if @phase is :receiving(start) and start < end {
+    @backlog.add_loss(Loss { discarded: true })
+    @phase = :discarding(start)
+  }
 
   // After a pause that couldn't be placed, there's no telling whether a message is still arriving.
-  if @phase == :discarding and @framer.contents == :one_or_more { @phase = :skipping }
+  if @phase is :discarding(_) and @framer.contents == :one_or_more { @phase = :skipping }
 
   @backlog.discard()
   @discarded_to = proof_only(end)
@@ -455,6 +460,11 @@ fn Receiver.note_skipped(edit self, new_bytes: Size) {
 
   if @config.delimiter is none {
     if new_bytes > 0 { @skip_input() }
+
+    // The discard's report covers a cut message. But if it's overrun, the program may have broken
+    // its response_time, so the next boundary has to be found without that.
+    is_overrun = @phase is :discarding(start) and new_bytes >= @backlog.headroom(start)
+    if is_overrun and @config.relies_on_response_time() { @phase = :skipping }
   } else if new_bytes >= @backlog.headroom(@searched) {
     // The search goes on from the oldest byte that's left.
     @skip_to_boundary(Loss { overrun: true })

@@ -14,6 +14,7 @@ const timing = Timing {
   clock_tick: 0,
 }
 
+const responsive = Timing { ..timing, response_time: 2000 }
 const pauses = Config { timing, rescue_size: 0, rescue_margin: 0 }
 
 const lines = Config {
@@ -197,7 +198,7 @@ test "a sleeper needs no timer to find the end of a message that a discard cuts"
 
 // Discards 10 bytes into the first of three messages, and then doesn't poll for a while.
 fn events_after_oversleeping(time: Nanos) -> List<Text> {
-  var program = Program(Config { ..pauses, timing: Timing { ..timing, response_time: 2000 } }, 16)
+  var program = Program(Config { ..pauses, timing: responsive }, 16)
   program.wait(20_000)
   for message in ["stale reply!", "do not open", "ok"] { program.uart.send(message) }
   program.wait_for_bytes(10)
@@ -210,6 +211,28 @@ fn events_after_oversleeping(time: Nanos) -> List<Text> {
 test "a sleeper that oversleeps until a cut message is overrun doesn't resume at a tail" {
   expect events_after_oversleeping(0) == [discarded, "do not open", "ok"]
   expect events_after_oversleeping(18_000) == [discarded, "ok"]
+}
+
+test "the overrun of a cut message gives no report, and only costs a sleeper its place" {
+  (config, keeps_place) = each(
+    (pauses, true),
+    (Config { ..pauses, timing: responsive }, false),
+    (Config { ..lines, timing: responsive }, true),
+  )
+
+  var program = Program(config, 16)
+  program.wait(20_000)
+  program.uart.send("x".repeat(20))
+
+  // The message's first byte is what counts, wherever it was cut.
+  for _ in 0..3 {
+    program.wait_for_bytes(5)
+    program.discard()
+  }
+
+  expect program.events() == [discarded] and program.receiver.is_synchronized()
+  program.wait_for_bytes(1)
+  expect program.events().is_empty() and program.receiver.is_synchronized() == keeps_place
 }
 
 test "after a pause that wasn't polled in time, it takes a silence to find a boundary" {
