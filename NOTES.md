@@ -1,13 +1,13 @@
 # Notes
 
 ## Open questions
-- **A discard in the middle of a message.** The ticket lets a reply begin just after the call, but
-  offering the tail of a stale message would break rules 1 and 7. So the rest of that message is
-  thrown away too, and so is a reply that can't be told from it: one that follows a stale message
-  that never got its delimiter, or a pause that the program polled too late to place. Is that
-  acceptable?
-- **A pattern that lists every field of `Loss`.** The ticket asks for a new reason, and for old
-  programs to compile. A pattern that names all four old reasons, with no `..`, now has to add one.
+- **A broken `response_time`, and then an overrun of a message that's already waiting.** The ticket
+  asks for a real boundary after any overrun. But a sleeper that's late by too little to overrun the
+  arriving message can end it in the wrong place. If a waiting message is overrun too, the program
+  can get that report and then the tail, with or without a discard. The hardware shows the same for
+  a slow sender and a kept promise, so the only cure is to drop unharmed messages after an overrun.
+  That would change today's answers for correct programs, and break rule 6 and the proof that a
+  waiting message is only lost to a discard or its own overrun. So it's left. Is that acceptable?
 
 ## Rules that must always hold
 All but rule 7 hold with a delimiter or without one.
@@ -50,3 +50,5 @@ All but rule 7 hold with a delimiter or without one.
   an overrun or a full queue among the messages that it throws away.
 - Bytes that were skipped since the last event count as thrown away by a discard, and so do those
   behind a report that's still waiting. So it gives `discarded` whether or not a poll saw them.
+- A discard in the middle of a message skips the rest of it, and any reply that can't be told from
+  it, such as one after a pause that the program polled too late to place.

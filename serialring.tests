@@ -113,6 +113,14 @@ test "a sleeper that oversleeps a lap doesn't resume in the middle of a message"
   expect rig.events() == ["a lap may have been missed", "next"]
 }
 
+test "the overrun of a waiting message doesn't cost a prompt sleeper the one behind it" {
+  var rig = Rig(Config { ..plain, timing: Timing { ..timing, response_time: 10 } })
+  rig.uart.send("fifteen letters", slowdown: 9)
+  rig.uart.send("next")
+  while rig.uart.wait_for_notice(1000) { rig.poll_after(10) }
+  expect rig.events() == ["the ring was overrun", "next"]
+}
+
 test "a long silence isn't taken for a lap" {
   var rig = Rig()
   rig.receive(["kept"])
