@@ -1,4 +1,4 @@
-// Lines at real speeds, read by a program that polls on a timer and reads each event at once.
+// Lines at real speeds. The program reads each event at once, and usually polls on a timer.
 
 import serialring { Config, Receiver }
 import ../hardware { Nanos, Timing, byte_time }
@@ -108,4 +108,27 @@ test "a real lap is reported once, even with a coarse clock" {
   program.uart.wait(5 * millisecond - fast.poll_interval)
   program.receive(["0123456789abcdef"])
   expect program.events == ["a lap may have been missed", "intact 0123456789abcdef"]
+}
+
+// A program that polls at once at every notice, when its receiver is synchronized.
+fn events_of_sleeper(message_gap: Nanos) -> List<Text> {
+  timing = Timing {
+    byte_time: microsecond,
+    pause_time: 3 * microsecond,
+    message_gap,
+    notice_delay: 0,
+    clock_tick: 0,
+    response_time: 0,
+  }
+
+  var program = Program(Line { timing, message_size: 2, poll_interval: microsecond }, 1024)
+  expect program.receiver.is_synchronized()
+  for _ in 0..100 { program.uart.send("ok", delay: 100 * millisecond) }
+  while program.uart.wait_for_notice(200 * millisecond) { program.poll() }
+  program.events
+}
+
+test "a sleeper's settings are refused unless the gap leaves it time to respond" {
+  expect events_of_sleeper(3001) == List<Text>.filled(100, "intact ok")
+  expect events_of_sleeper(3000) fails _
 }
