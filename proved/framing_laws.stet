@@ -4,7 +4,9 @@
 import ../clues/framing { Contents, Framer }
 import ../clues/laps { Advance }
 import ../clues/sample { Sample }
+import ../config { Config }
 import ../hardware { Timing }
+import ./lap_laws { is_read_between }
 import ./line { Line, bytes_take_time }
 
 // The truth behind a sample: when its notices were collected, and which byte was the newest when
@@ -104,4 +106,24 @@ pub proof fn step(
     bytes_take_time(line.arrivals, line.timing, before.newest + 1, n)
     bytes_take_time(line.arrivals, line.timing, n + 1, after.newest)
   }
+}
+
+// Settings aren't accepted if a sleeper could collect a pause notice and not find a boundary, in a
+// poll that takes no time, even if the clock ticks just then.
+pub fn a_pause_notice_is_enough(
+  config: Config,
+  ring_size: Size,
+  before: Sample,
+  after: Sample,
+  advance: Advance,
+  time: Int,
+) -> Contents? {
+  proved require config.delimiter is none, config.timing.response_time is not none
+  proved require before.finished <= after.finished
+  proved require after.notices.pause, is_read_between(after, time, time, config.timing)
+  claim if succeeds { result is not none }
+
+  config.check(ring_size)
+  var framer = Framer(before, config.timing)
+  framer.step(before, after, advance, config.timing, trusts_response: true)
 }

@@ -79,7 +79,7 @@ pub proof fn no_needless_alarm(before: Sample, after: Sample, ring_size: Size, t
 
 // Whether the sample was read between the true times `start` and `end`, by a clock that's up to a
 // tick behind. read_sample adds a tick to `finished`.
-spec fn is_read_between(sample: Sample, start: Int, end: Int, timing: Timing) -> Bool {
+pub spec fn is_read_between(sample: Sample, start: Int, end: Int, timing: Timing) -> Bool {
   start - timing.clock_tick <= sample.started and sample.finished <= end + timing.clock_tick
 }
 

@@ -414,6 +414,15 @@ test "a program that polls in time gets every message, however late it reads" (s
   expect session.outcomes.keys() == [:intact]
 }
 
+// Polls and reads after every notice, until there are no more.
+fn Session.respond_within(edit self, time: Nanos) {
+  while @probe.uart.wait_for_notice(100_000) {
+    @wait(time - sometimes(edit @rng, time))
+    @poll()
+    while @handle_event() {}
+  }
+}
+
 test "a program that sleeps between notices is safe, and misses nothing if it's prompt" (
   seed: Int,
 ) {
@@ -424,12 +433,7 @@ test "a program that sleeps between notices is safe, and misses nothing if it's 
   var session = Session(rng, 64, Config { timing, rescue_size: 0, rescue_margin: 0 })
   session.settle()
   session.send_many(1 + session.rng.below(63))
-  while session.probe.uart.wait_for_notice(100_000) {
-    session.wait(response_time - sometimes(edit session.rng, response_time))
-    session.poll()
-    while session.handle_event() {}
-  }
-
+  session.respond_within(response_time)
   session.finish()
   expect not is_prompt or session.outcomes.keys() == [:intact]
 }
@@ -466,6 +470,29 @@ test "any settings that are accepted work for a program that's quick enough" (se
 
   session.finish()
   expect session.outcomes.keys() == [:intact]
+}
+
+// The same timing, with the shortest gap that a receiver accepts.
+fn with_accepted_gap(timing: Timing, ring_size: Size) -> Timing {
+  var config = Config { timing, rescue_size: 0, rescue_margin: 0 }
+  for message_gap in timing.pause_time..1000 {
+    config.timing.message_gap = message_gap
+    config.check(ring_size) catch _ { continue }
+    return config.timing
+  }
+
+  panic("no gap is accepted")
+}
+
+test "any gap that's accepted works for a sleeper that keeps its response time" (seed: Int) {
+  var rng = random.new(seed)
+  response_time = short_or_long(edit rng)
+  timing = with_accepted_gap(Timing { ..coarse_timing(edit rng), response_time }, 256)
+  var session = Session(rng, 256, Config { timing, rescue_size: 0, rescue_margin: 0 })
+  session.settle()
+  session.send_many(1 + session.rng.below(63))
+  session.respond_within(response_time)
+  expect session.expected == session.sent.size and session.outcomes.keys() == [:intact]
 }
 
 // How quick a program is, in README.md's terms.
