@@ -83,6 +83,16 @@ So `Receiver(…)` fails with `:lap_too_short` unless
 
     (ring size - 1) * byte_time > 2 * (clock_tick + notice_delay)
 
+### The longest response time
+
+With a `response_time` and no delimiter, each pause notice has to be collected before the next
+message can begin. So `Receiver(…)` fails with `:response_too_slow` unless
+
+    response_time + 2 * clock_tick < message_gap - pause_time - notice_delay
+
+Any other reason to refuse the settings comes first. If the sender can't promise such a gap, use a
+delimiter.
+
 ### How often to poll
 
 Polling late can cost messages, but doesn't make a wrong one pass as intact. A wrong `Timing` can,
@@ -320,6 +330,10 @@ Two more rule out false alarms, whatever the tick and notice delay:
 
 Those two are proved of the function that judges a lap from two looks at the hardware. That they
 carry over to a whole program's polls is only tested.
+
+With any `response_time` that's accepted and no delimiter, a synchronized receiver finds a boundary
+at a pause notice, if the poll takes no time. That too is proved for two looks at the hardware, and
+only tested for a whole program.
 
 Your program's first release proves some of these claims again, which took 8 to 16 seconds.
 

@@ -36,10 +36,15 @@ pub table ConfigError | explanation: Str {
   lap_too_long        | "a lap at this byte_time takes too many nanoseconds to count"
   zero_max_messages   | "max_messages can't be 0"
   lap_too_short       | lap_too_short_advice
+  response_too_slow   | response_too_slow_advice
 }
 
 const lap_too_short_advice = "a lap is too short to rule out: use a larger ring, a finer clock or"
   + " a slower line, so that (ring size - 1) * byte_time > 2 * (clock_tick + notice_delay)"
+
+const response_too_slow_advice = "the response is too slow to tell messages apart: use a delimiter,"
+  + " or else a longer message_gap, a shorter response_time or a finer clock, so that"
+  + " response_time + 2 * clock_tick < message_gap - pause_time - notice_delay"
 
 ConfigError is Shown {
   fn text(self) -> Text { @explanation }
@@ -59,6 +64,11 @@ pub fn Config.check(self, ring_size: Size) fails ConfigError {
   // longer than those. A lap has one interval fewer than it has bytes.
   blind_time = @timing.clock_tick + @timing.notice_delay
   if @timing.time_for(ring_size) <= 2 * blind_time { fail :lap_too_short }
+
+  // A pause notice only marks a boundary if it's sure to be collected before the next message.
+  if @delimiter is none and @timing.response_time is some(response_time) {
+    if response_time + 2 * @timing.clock_tick >= @timing.quiet_time() { fail :response_too_slow }
+  }
 }
 
 internal fn Config.relies_on_response_time(self) -> Bool {

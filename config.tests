@@ -45,5 +45,39 @@ test "the longest tick and delay are refused without overflowing" {
   expect Config { ..least, timing: longest }.check(1 << 54) fails :lap_too_short
 }
 
+test "without a delimiter, a response and two ticks have to fit in the quiet time" {
+  (clock_tick, notice_delay, refused) = each((0, 0, 7000), (1000, 0, 5000), (1000, 500, 4500))
+  var config = Config {
+    ..least,
+    timing: Timing {
+      byte_time: 1000,
+      pause_time: 3000,
+      message_gap: 10_000,
+      notice_delay,
+      clock_tick,
+    },
+  }
+
+  expect config.check(1024) succeeds
+  config.timing.response_time = refused - 1
+  expect config.check(1024) succeeds
+  config.timing.response_time = each(refused, 1 << 58)
+  expect config.check(1024) fails :response_too_slow
+  config.delimiter = Delimiter { byte: '\n' }
+  expect config.check(1024) succeeds
+}
+
+test "any other reason comes before a slow response" {
+  var config = Config { ..least, timing: Timing { ..timing, response_time: 0 } }
+  expect config.check(2) fails :response_too_slow
+  expect Config { ..config, delimiter: Delimiter { byte: '\n' } }.check(2) succeeds
+  expect Config { ..config, max_messages: 0 }.check(2) fails :zero_max_messages
+  config.timing.clock_tick = 5
+  expect config.check(2) fails :lap_too_short
+  config.timing.message_gap = 10
+  expect config.check(2) fails :gap_too_short
+}
+
 expect "{ConfigError.zero_byte_time}" == "byte_time can't be 0"
 expect "{ConfigError.lap_too_short}".contains("use a larger ring")
+expect "{ConfigError.response_too_slow}".contains("a longer message_gap")

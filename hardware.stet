@@ -67,6 +67,7 @@ pub data Timing {
 
   // The longest that a raised notice waits to be collected, if the program can promise that. One
   // that sleeps between notices needs it, or any pause notice might be two that have merged.
+  // Without a delimiter, it's refused unless it and two clock ticks are less than quiet_time().
   response_time: Nanos? = none,
 }
 

@@ -130,5 +130,5 @@ fn events_of_sleeper(message_gap: Nanos) -> List<Text> {
 
 test "a sleeper's settings are refused unless the gap leaves it time to respond" {
   expect events_of_sleeper(3001) == List<Text>.filled(100, "intact ok")
-  expect events_of_sleeper(3000) fails _
+  expect events_of_sleeper(3000) fails :response_too_slow
 }

@@ -430,7 +430,13 @@ test "a program that sleeps between notices is safe, and misses nothing if it's 
   is_prompt = each(true, false)
   response_time = rng.below(if is_prompt { 60 } else { 400 })
   timing = Timing { ..with_gap_for(random_timing(edit rng), min(response_time, 60)), response_time }
-  var session = Session(rng, 64, Config { timing, rescue_size: 0, rescue_margin: 0 })
+  var config = Config { timing, rescue_size: 0, rescue_margin: 0 }
+  if response_time > 60 {
+    expect config.check(64) fails :response_too_slow
+    config.timing.response_time = none
+  }
+
+  var session = Session(rng, 64, config)
   session.settle()
   session.send_many(1 + session.rng.below(63))
   session.respond_within(response_time)
