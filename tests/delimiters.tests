@@ -4,6 +4,7 @@ import random
 import serialring { Config, Delimiter, Loss, Receiver }
 import ../hardware { Nanos, Timing, byte_time }
 import ../simulator { Simulator }
+import ./limits { least_queue }
 
 const timing = Timing {
   byte_time: 1000,
@@ -197,6 +198,19 @@ test "300 lines with no pause all come, on a timer or at every notice" {
   }
 
   expect events == lines
+}
+
+const sensor = Timing { ..timing, byte_time: 85_103, pause_time: 200_000, message_gap: 200_000 }
+const readings = List<Text>.filled_by(1000, number => "T={number.zero_pad(5)}")
+
+test "with the least queue that README.md allows, a sleeper gets all of a slow sender's lines" {
+  (ring_size, slowdown) = each((1024, 100_000), (4096, 1703))
+  max_messages = least_queue(ring_size, sensor, lag: 0, shortest: 7, slowdown: slowdown)
+  var program = Program(ring_size, Config { ..usual, timing: sensor, max_messages })
+  program.uart.send(readings.join("\n") + "\n", slowdown: slowdown)
+  var events = List<Text>()
+  while program.uart.wait_for_notice(second) { events += program.poll_and_read() }
+  expect events == readings
 }
 
 // Polls once `early` has arrived, and is held up before it searches, while `late` arrives.
