@@ -5,6 +5,7 @@ import random
 import serialring { Config, Delimiter, Loss, Message, Receiver }
 import ../hardware { Nanos, Timing }
 import ../simulator { Simulator }
+import ./limits { least_queue }
 import ./probe { Probe }
 
 type Session {
@@ -16,6 +17,9 @@ type Session {
   // No byte value is used twice, so an overwritten byte can't pass for the right one.
   sent: List<List<u8>> = [],
   last_value: u8 = 0,
+
+  // Every byte takes at least this much longer than it has to.
+  least_slowdown: Nanos = 0,
 
   // Where each message ends in the stream.
   ends: List<Int> = [],
@@ -101,7 +105,8 @@ fn Session.send(edit self, size: Size) {
 }
 
 fn Session.send_burst(edit self, bytes: [u8]) {
-  slowdown = @rng.below(2) * @rng.below(@timing.pause_time - @timing.byte_time)
+  slack = @timing.pause_time - @timing.byte_time - @least_slowdown
+  slowdown = @least_slowdown + @rng.below(2) * @rng.below(slack)
   @probe.uart.send(bytes, delay: @rng.below(2) * @rng.below(500), slowdown: slowdown)
 }
 
@@ -110,11 +115,11 @@ fn Session.send_many(edit self, longest: Size) {
 }
 
 // Ends each message with one or more zeros, and pauses anywhere.
-fn Session.send_many_delimited(edit self, longest: Size) {
+fn Session.send_many_delimited(edit self, longest: Size, shortest: Size = 1) {
   var stream = List<u8>()
   most_spare = sometimes(edit @rng, 2 * longest)
   while @last_value + longest < 250 {
-    stream += @new_message(longest - sometimes(edit @rng, longest - 1))
+    stream += @new_message(longest - sometimes(edit @rng, longest - shortest))
     delimiters = 1 + sometimes(edit @rng, most_spare)
     stream.grow_by(delimiters, 0)
     @stream_size += delimiters
@@ -592,6 +597,8 @@ fn delimited_session_at_the_limits(
   timing = coarse_timing(edit rng)
   lag = wait + work + 2 * timing.clock_tick
   longest = 1 + rng.below(30)
+  shortest = 1 + sometimes(edit rng, longest - 1)
+  slowdown = sometimes(edit rng, timing.pause_time - timing.byte_time - 1)
   least_ring = if sleeps {
     2 * (longest + (lag + timing.notice_delay) / timing.byte_time + 1)
   } else {
@@ -599,19 +606,24 @@ fn delimited_session_at_the_limits(
   }
 
   ring_size = accepted_ring(least_ring, timing)
+  queue_size = if sleeps {
+    least_queue(ring_size, timing, lag, shortest, slowdown)
+  } else {
+    lag / ((shortest + 1) * (timing.byte_time + slowdown)) + 1
+  }
 
-  // No more bytes than this arrive between two turns, and a message takes at least two.
   rescue_margin = least_margin(ring_size, timing, lag, sleeps)
   config = Config {
     timing,
-    max_messages: if reads_late { 250 } else { rescue_margin.ceil_div(2) },
+    max_messages: if reads_late { 250 } else { queue_size },
     rescue_size: if reads_late { 250 } else { 0 },
     rescue_margin,
     delimiter: Delimiter { byte: 0, starts_between_messages: true },
   }
 
   var session = Session(rng, ring_size, config)
-  session.send_many_delimited(longest)
+  session.least_slowdown = slowdown
+  session.send_many_delimited(longest, shortest)
   if discards { session.polls_per_discard = 2 << session.rng.below(6) }
   while not session.probe.uart.is_finished() { session.take_turn(pace) }
 
