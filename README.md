@@ -186,26 +186,30 @@ fn main() {
   the bytes that the position has moved over, or else the next to arrive.
 
 To get every message and no report, keep the rule for the smallest ring, and these limits in place
-of the table above. The times mean the same, `longest` is the size of the longest message, and
-`half` is half the ring's size, rounded down.
+of the table above. The times mean the same, `longest` and `shortest` are the sizes of the longest
+and shortest messages, `half` is half the ring's size, rounded down, and
+
+    batch = ring size * byte_time / 2 + lag + notice_delay
 
 | | On a timer | At every notice |
 |-|-|-|
 | To hold a message, and rule out a lap | `(ring size - longest - 2) * byte_time > lag` | `(half - longest) * byte_time > lag + notice_delay` |
-| To queue them, `max_messages` holds all that end within | `lag` | `ring size * byte_time / 2 + lag + notice_delay` |
+| To queue them | `max_messages` holds all that end within `lag` | `max_messages * (shortest + 1) * byte_time > batch` |
 | To get the first message | The start is promised, or a delimiter comes first | The same |
 
 A program that polls at every notice needs no timer and no `response_time`. Its `wait` is the
 longest that a notice really waits to be collected, and being later can only cost messages. It has
 to wake for pause notices too, which bring the end of a burst. It should call `next` until there's
-none before it sleeps, since `confirm` can find messages too.
+none before it sleeps, since `confirm` can find messages too. Its limit for the queue is the same
+however slow or uneven the sender is, because half a ring of bytes can come between two notices.
 
 To read messages later, keep those limits and the ones above for a rescue area: `rescue_size` and
 `max_messages` hold all the messages that aren't confirmed yet, and `rescue_margin * byte_time` is
-more than the time in the row "to queue them".
+more than `lag` on a timer, or more than `batch` at every notice.
 
 For example, at 115,200 baud `byte_time` is 85,103 ns. With a ring of 256, messages of up to 82
-bytes and no notice delay, `lag` can be 14.6 ms on a timer, or 3.9 ms at every notice.
+bytes and no notice delay, `lag` can be 14.6 ms on a timer, or 3.9 ms at every notice. With a ring
+of 1,024, messages of 7 bytes and a `lag` of 0, polling at every notice takes a queue of 65.
 
 ### Discarding stale input
 
@@ -341,9 +345,8 @@ Your program's first release proves some of these claims again, which took 8 to 
 
 - That a prompt program gets every message and no report. The proofs don't say that every boundary
   is found, or that a message in danger is rescued in time. tests/sessions.tests runs both ways of
-  polling right at the limits above, with a delimiter and without. With a delimiter it sizes
-  `max_messages` for a sender at full speed. At every notice, a queue that's sized for a slower
-  sender can lose messages, as REVIEWS.md shows.
+  polling right at the limits above, with a delimiter and without, and with senders that are fast,
+  slow and uneven.
 - That the checks at run time never panic in a program that uses the receiver correctly.
 - With a delimiter, that delivery resumes at the first one that it can, and that a message is
   offered by the poll that finds it. tests/delimiters.tests compares each poll's events with a plain

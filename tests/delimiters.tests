@@ -4,7 +4,7 @@ import random
 import serialring { Config, Delimiter, Loss, Receiver }
 import ../hardware { Nanos, Timing, byte_time }
 import ../simulator { Simulator }
-import ./limits { least_queue }
+import ./limits { least_margin, least_queue }
 
 const timing = Timing {
   byte_time: 1000,
@@ -204,13 +204,23 @@ const sensor = Timing { ..timing, byte_time: 85_103, pause_time: 200_000, messag
 const readings = List<Text>.filled_by(1000, number => "T={number.zero_pad(5)}")
 
 test "with the least queue that README.md allows, a sleeper gets all of a slow sender's lines" {
-  (ring_size, slowdown) = each((1024, 100_000), (4096, 1703))
-  max_messages = least_queue(ring_size, sensor, lag: 0, shortest: 7, slowdown: slowdown)
+  (ring_size, slowdown, asked_for) = each((1024, 100_000, 65), (4096, 1703, 257))
+  max_messages = least_queue(ring_size, sensor, lag: 0, shortest: 7)
+  expect max_messages == asked_for
   var program = Program(ring_size, Config { ..usual, timing: sensor, max_messages })
   program.uart.send(readings.join("\n") + "\n", slowdown: slowdown)
   var events = List<Text>()
   while program.uart.wait_for_notice(second) { events += program.poll_and_read() }
   expect events == readings
+}
+
+test "with the least margin that README.md allows, it can read them all later" {
+  rescue_margin = least_margin(1024, sensor, lag: 0, sleeps: true)
+  config = Config { ..usual, timing: sensor, max_messages: 1000, rescue_size: 7000, rescue_margin }
+  var program = Program(1024, config)
+  program.uart.send(readings.join("\n") + "\n", slowdown: each(0, 100_000))
+  while program.uart.wait_for_notice(second) { program.receiver.poll(edit program.uart) }
+  expect program.read_events() == readings
 }
 
 // Polls once `early` has arrived, and is held up before it searches, while `late` arrives.

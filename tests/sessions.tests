@@ -5,7 +5,7 @@ import random
 import serialring { Config, Delimiter, Loss, Message, Receiver }
 import ../hardware { Nanos, Timing }
 import ../simulator { Simulator }
-import ./limits { least_queue }
+import ./limits { least_margin, least_queue }
 import ./probe { Probe }
 
 type Session {
@@ -529,12 +529,6 @@ fn Session.take_turn(edit self, pace: Pace) {
   while (not pace.reads_late or @rng.below(32) == 0) and @handle_event() {}
 }
 
-fn least_margin(ring_size: Size, timing: Timing, lag: Int, sleeps: Bool) -> Size {
-  half_lap = ring_size * timing.byte_time / 2
-  margin_limit = if sleeps { half_lap + lag + timing.notice_delay } else { lag }
-  margin_limit / timing.byte_time + 1
-}
-
 fn Session.expect_only_stale_missing(self) {
   expect not @has_missed_fresh and max(@expected, @maybe_stale) == @sent.size
   expect @outcomes.all(outcome => outcome is :intact | :discarded) and @receiver.is_synchronized()
@@ -607,7 +601,7 @@ fn delimited_session_at_the_limits(
 
   ring_size = accepted_ring(least_ring, timing)
   queue_size = if sleeps {
-    least_queue(ring_size, timing, lag, shortest, slowdown)
+    least_queue(ring_size, timing, lag, shortest)
   } else {
     lag / ((shortest + 1) * (timing.byte_time + slowdown)) + 1
   }
