@@ -19,13 +19,15 @@ All but rule 7 hold with a delimiter or without one.
 4. Messages come in the order they were sent, none comes twice, and none goes missing unless a loss
    is reported in its place.
 5. A program whose settings are accepted, and that keeps README.md's limits for either way of
-   polling, gets every message and no report of a loss, whatever its clock tick and notice delay.
-   A discard only costs it the messages that had begun by the end of that call.
+   polling, gets every message and no report of a loss, whatever its clock tick and notice delay,
+   and at any speed that its timing allows. A discard only costs it the messages that had begun by
+   the end of that call. With a true promise, that's so even if the last of those had no delimiter.
 6. A message that has been rescued survives whatever then happens to the ring, until a discard.
 7. With a delimiter, a message confirmed as intact is exactly the bytes sent between two successive
-   delimiters, or between the promised start and the first. That's so however late or interrupted
-   the program is, even if the hardware overwrites bytes while they're being searched, and even if
-   the pause time, message gap or response time is broken.
+   delimiters, or between a promised start and the next. A discard with the promise counts as a
+   promised start. That's so however late or interrupted the program is, even if the hardware
+   overwrites bytes while they're being searched, and even if the pause time, message gap or
+   response time is broken.
 8. No byte that arrived before a discard is offered after it.
 
 ## Other rules
@@ -50,5 +52,5 @@ All but rule 7 hold with a delimiter or without one.
   an overrun or a full queue among the messages that it throws away.
 - Bytes that were skipped since the last event count as thrown away by a discard, and so do those
   behind a report that's still waiting. So it gives `discarded` whether or not a poll saw them.
-- A discard in the middle of a message skips the rest of it, and any reply that can't be told from
-  it, such as one after a pause that the program polled too late to place.
+- A discard without the promise skips the rest of a cut message, and any reply that can't be told
+  from it, such as one after a pause that the program polled too late to place.
