@@ -280,7 +280,11 @@ pub fn Receiver.confirm(edit self, edit uart: any Uart, take message: Message) -
 
 // Throws away all that has arrived, and the rest of any message that's arriving. Unless that's only
 // delimiters, the next event reports it. The previous message has to be confirmed first.
-pub fn Receiver.discard(edit self, edit uart: any Uart) {
+//
+// `between_messages` promises that no byte arrives during the call, and that the next begins a
+// message or is a delimiter. A receiver that has a delimiter then skips nothing more, so a false
+// promise can make a tail pass as a message. One that has none ignores the promise.
+pub fn Receiver.discard(edit self, edit uart: any Uart, between_messages: Bool = false) {
   spec was = (old uart).truth()
 
   // It only returns if no message is held, and then leaves none waiting.
@@ -301,6 +305,7 @@ pub fn Receiver.discard(edit self, edit uart: any Uart) {
 
   @catch_up(edit uart)
   @discard_examined()
+  if between_messages and @config.delimiter is not none { @start_as_promised() }
 }
 
 fn Receiver.discard_examined(edit self) {
@@ -323,6 +328,12 @@ fn Receiver.discard_examined(edit self) {
 
   @backlog.discard()
   @discarded_to = proof_only(end)
+}
+
+fn Receiver.start_as_promised(edit self) {
+  if @phase is :receiving(_) { return }
+  @phase = :receiving(@searched)
+  @padded_start = proof_only(@searched)
 }
 
 // Another receiver's message would be judged by this one's ring, and could pass as intact.

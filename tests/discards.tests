@@ -22,6 +22,7 @@ const lines = Config {
   delimiter: Delimiter { byte: '\n', starts_between_messages: true },
 }
 
+const joining = Config { ..pauses, delimiter: Delimiter { byte: '\n' } }
 const discarded = "the input was discarded"
 
 // It only reads events when it's told to. If `is_polling`, it polls every 1,000 ns.
@@ -51,8 +52,8 @@ fn Program.receive(edit self, bytes: [u8]) {
 }
 
 // Discards, and polls from then on.
-fn Program.discard(edit self) {
-  @receiver.discard(edit @uart)
+fn Program.discard(edit self, between_messages: Bool = false) {
+  @receiver.discard(edit @uart, between_messages)
   @is_polling = true
 }
 
@@ -271,8 +272,7 @@ test "a discard doesn't hide a lap" {
 }
 
 test "a discard doesn't synchronize a new receiver" {
-  (config, ending) =
-    each((Config { ..pauses, delimiter: Delimiter { byte: '\n' } }, "\n"), (pauses, ""))
+  (config, ending) = each((joining, "\n"), (pauses, ""))
   var program = Program(config)
   program.discard()
   expect program.events().is_empty() and not program.receiver.is_synchronized()
@@ -299,4 +299,81 @@ test "once a report has been read, a discard only gives another for new input" {
   program.wait(20_000)
   program.discard()
   expect program.events().is_empty()
+}
+
+fn replies_to_four_requests(delimiter: u8, ending: Str, between_messages: Bool) -> List<Text> {
+  config = Config {
+    ..pauses,
+    delimiter: Delimiter { byte: delimiter, starts_between_messages: true },
+  }
+
+  var program = Program(config), events = List<Text>()
+  for number in 0..4 {
+    program.discard(between_messages)
+    program.uart.send("reply {number}{ending}", delay: 4000)
+    events += program.read_for(50_000)
+  }
+
+  events
+}
+
+test "a leftover after each reply costs the next one, unless the discard has the promise" {
+  (delimiter, ending) = each((u8('\n'), "\n> "), (u8('\r'), "\r\n"))
+  expect replies_to_four_requests(delimiter, ending, between_messages: true)
+    == ["reply 0", discarded, "reply 1", discarded, "reply 2", discarded, "reply 3"]
+  expect replies_to_four_requests(delimiter, ending, between_messages: false)
+    == ["reply 0", discarded, discarded, discarded]
+}
+
+test "a discard with the promise synchronizes a new receiver" {
+  leftover = each("> ", "")
+  var program = Program(joining)
+  program.is_polling = false
+  program.receive(leftover)
+  program.discard(between_messages: true)
+  expect program.receiver.is_synchronized()
+  program.uart.send("ok\n")
+  expected: List<Text> = if leftover.is_empty() {
+    ["ok"]
+  } else {
+    ["the line was already busy, and {discarded}", "ok"]
+  }
+
+  expect program.read_for(20_000) == expected
+}
+
+test "a discard with the promise reports a lap, and is synchronized after it" {
+  var program = Program(lines, 16)
+  program.is_polling = false
+  program.receive("please do not ever open\n> ")
+  program.discard(between_messages: true)
+  expect program.receiver.is_synchronized()
+  program.uart.send(each("ok\n", "\nok\n"))
+  expect program.read_for(20_000) == ["a lap may have been missed, and {discarded}", "ok"]
+}
+
+test "a discard with the promise ends the skipping that one without it began" {
+  var program = Program()
+  program.receive("> ")
+  program.discard()
+  expect program.events() == [discarded]
+  program.discard(between_messages: true)
+  program.receive("ok\n")
+  expect program.events() == ["ok"]
+}
+
+test "a false promise gives a tail if there's a delimiter, and otherwise changes nothing" {
+  (config, ending) = each((lines, "\n"), (pauses, ""))
+  var program = Program(config)
+  program.wait(20_000)
+  for message in ["do not open", "ok"] { program.uart.send("{message}{ending}") }
+  program.wait_for_bytes(7)
+  program.discard(between_messages: true)
+  expected: List<Text> = if ending.is_empty() {
+    [discarded, "ok"]
+  } else {
+    [discarded, "open", "ok"]
+  }
+
+  expect program.read_for(50_000) == expected
 }
