@@ -330,10 +330,14 @@ fn Model.poll(edit self, arrived: [u8]) -> List<Text> {
 }
 
 // One report stands for all that a poll would have given, and for any other byte but a delimiter.
-fn Model.discard(edit self, arrived: [u8]) -> List<Text> {
+fn Model.discard(edit self, arrived: [u8], between_messages: Bool) -> List<Text> {
   had_input = @has_input or arrived.any(byte => byte != '\n')
   events = @poll(arrived)
-  if @arriving is some(message) and message.size > 0 {
+  if between_messages {
+    @arriving = List<u8>()
+    @is_cut = false
+    @is_new = false
+  } else if @arriving is some(message) and message.size > 0 {
     @arriving = none
     @is_cut = true
   }
@@ -354,7 +358,11 @@ test "every discard gives just the events that the model does" (seed: Int) {
   compare_with_model(seed, discards: true)
 }
 
-fn compare_with_model(seed: Int, discards: Bool) {
+test "so does every discard with the promise, whether or not it's true" (seed: Int) {
+  compare_with_model(seed, discards: true, promises: true)
+}
+
+fn compare_with_model(seed: Int, discards: Bool, promises: Bool = false) {
   var rng = random.new(seed)
   starts_between_messages = each(true, false)
   ring_size = 2 + rng.below(16)
@@ -377,8 +385,9 @@ fn compare_with_model(seed: Int, discards: Bool) {
     arrived = stream[program.uart.bytes_received..].first_items(rng.below(longest_wait + 1))
     program.wait_for_bytes(arrived.size)
     if discards and rng.below(3) == 0 {
-      program.receiver.discard(edit program.uart)
-      expect program.read_events() == model.discard(arrived)
+      between_messages = promises and rng.below(2) == 0
+      program.receiver.discard(edit program.uart, between_messages)
+      expect program.read_events() == model.discard(arrived, between_messages)
     } else {
       expect program.poll_and_read() == model.poll(arrived)
     }

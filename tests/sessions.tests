@@ -34,6 +34,9 @@ type Session {
   // One poll in this many is a discard instead.
   polls_per_discard: Size? = none,
 
+  // Whether the next poll is a discard that promises that the line is between messages.
+  is_promising: Bool = false,
+
   // How many messages had begun when the last discard was called, and when it returned.
   stale: Size = 0,
   maybe_stale: Size = 0,
@@ -132,6 +135,21 @@ fn Session.send_many_delimited(edit self, longest: Size, shortest: Size = 1) {
   }
 }
 
+// Sends a message, a zero and perhaps a leftover, which counts as a message that never ends.
+// Returns the index of the first.
+fn Session.send_reply(edit self, longest: Size) -> Size {
+  index = @sent.size
+  var reply = @new_message(longest - sometimes(edit @rng, longest - 1))
+  reply.push(0)
+  @stream_size += 1
+  leftover = sometimes(edit @rng, longest)
+  if leftover > 0 { reply += @new_message(leftover) }
+  @send_burst(reply)
+  index
+}
+
+fn Session.is_line_busy(self) -> Bool { @probe.uart.bytes_received < @stream_size }
+
 fn Session.wait(edit self, time: Nanos) {
   @probe.uart.set_notice_delay(@timing.notice_delay - sometimes(edit @rng, @timing.notice_delay))
   @probe.uart.wait(time)
@@ -155,11 +173,13 @@ fn Session.count_begun(self) -> Size {
 }
 
 fn Session.poll_or_discard(edit self) {
+  between_messages = replace(edit @is_promising, false)
   is_discarding = @polls_per_discard is some(polls) and @rng.below(polls) == 0
-  if not is_discarding { return @poll() }
+  if not is_discarding and not between_messages { return @poll() }
 
   @stale = @count_begun()
-  @receiver.discard(edit @probe)
+  @receiver.discard(edit @probe, between_messages)
+  expect @receiver.is_synchronized() or not between_messages
   @maybe_stale = @count_begun()
   if @stale > @expected and not @is_after_loss { @is_discard_due = true }
 }
@@ -315,6 +335,39 @@ test "with a delimiter, nothing is wrong, merged or silently missing, whatever t
 
 test "however late the program is, nothing from before a discard is offered after it" (seed: Int) {
   _ = careless_session(seed, has_delimiter: each(true, false), discards: true)
+}
+
+test "however late the program is, a true promise makes nothing wrong or silently missing" (
+  seed: Int,
+) {
+  var rng = random.new(seed)
+  timing = random_timing(edit rng)
+  ring_size = accepted_ring(2 + rng.below(20), timing)
+  config = Config {
+    timing,
+    rescue_size: sometimes(edit rng, 30),
+    rescue_margin: rng.below(ring_size + 1),
+    delimiter: Delimiter { byte: 0 },
+  }
+
+  longest = 1 + rng.below(ring_size + 2)
+  longest_wait = 5 << rng.below(8)
+  var session = Session(rng, ring_size, config)
+  session.polls_per_discard = 2 << session.rng.below(7)
+  if session.rng.below(2) == 0 { session.add_stalls(2 * longest_wait) }
+  while Int(session.last_value) + 2 * longest < 250 {
+    _ = session.send_reply(longest)
+    while session.is_line_busy() {
+      session.wait(session.rng.below(longest_wait))
+      if session.rng.below(2) == 0 { session.poll_or_discard() }
+      if session.rng.below(2) == 0 { _ = session.handle_event(time_per_byte: 20) }
+    }
+
+    session.is_promising = true
+    session.poll_or_discard()
+  }
+
+  session.finish()
 }
 
 test "careless sessions that discard reach every outcome" {
@@ -509,6 +562,14 @@ test "any gap that's accepted works for a sleeper that keeps its response time" 
 // How quick a program is, in README.md's terms.
 data Pace { sleeps: Bool, reads_late: Bool, wait: Int, work: Int }
 
+fn random_pace(edit rng: random.Rng, sleeps: Bool, reads_late: Bool) -> Pace {
+  wait = 5 + short_or_long(edit rng)
+
+  // A sleeper's notice may have to wait for the end of one turn and the start of the next.
+  work = sometimes(edit rng, if sleeps { wait / 2 } else { wait })
+  Pace { sleeps, reads_late, wait, work }
+}
+
 // Waits, polls and reads, as slowly as the pace allows or less so.
 fn Session.take_turn(edit self, pace: Pace) {
   // The work is spread over the poll's four reads of the hardware, and the reading of its events.
@@ -537,11 +598,8 @@ fn Session.expect_only_stale_missing(self) {
 // Each setting is the least that README.md allows, except that the ring may have bytes to spare.
 fn session_at_the_limits(seed: Int, sleeps: Bool, reads_late: Bool, discards: Bool = false) {
   var rng = random.new(seed)
-  wait = 5 + short_or_long(edit rng)
-
-  // A sleeper's notice may have to wait for the end of one turn and the start of the next.
-  work = sometimes(edit rng, if sleeps { wait / 2 } else { wait })
-  pace = Pace { sleeps, reads_late, wait, work }
+  pace = random_pace(edit rng, sleeps, reads_late)
+  Pace { wait, work, .. } = pace
   var timing = with_gap_for(coarse_timing(edit rng), wait + work)
   if sleeps { timing.response_time = wait }
   lag = wait + work + 2 * timing.clock_tick
@@ -578,20 +636,15 @@ test "a sleeper loses nothing in a rare session where a message ends during a re
 }
 
 // The ring, the queue and the margin are the least that README.md allows.
-fn delimited_session_at_the_limits(
-  seed: Int,
-  sleeps: Bool,
-  reads_late: Bool,
-  discards: Bool = false,
-) {
-  var rng = random.new(seed)
-  wait = 5 + short_or_long(edit rng)
-  work = sometimes(edit rng, if sleeps { wait / 2 } else { wait })
-  pace = Pace { sleeps, reads_late, wait, work }
+fn Session.at_delimited_limits(
+  take rng: random.Rng,
+  pace: Pace,
+  longest: Size,
+  shortest: Size,
+) -> Session {
+  Pace { sleeps, reads_late, wait, work } = pace
   timing = coarse_timing(edit rng)
   lag = wait + work + 2 * timing.clock_tick
-  longest = 1 + rng.below(30)
-  shortest = 1 + sometimes(edit rng, longest - 1)
   slowdown = sometimes(edit rng, timing.pause_time - timing.byte_time - 1)
   least_ring = if sleeps {
     2 * (longest + (lag + timing.notice_delay) / timing.byte_time + 1)
@@ -617,13 +670,31 @@ fn delimited_session_at_the_limits(
 
   var session = Session(rng, ring_size, config)
   session.least_slowdown = slowdown
-  session.send_many_delimited(longest, shortest)
-  if discards { session.polls_per_discard = 2 << session.rng.below(6) }
-  while not session.probe.uart.is_finished() { session.take_turn(pace) }
+  session
+}
+
+fn Session.take_remaining_turns(edit self, pace: Pace) {
+  while not @probe.uart.is_finished() { @take_turn(pace) }
 
   // A sleeper only polls again if there's a notice to wake it.
-  if not sleeps or session.probe.uart.wait_for_notice(0) { session.take_turn(pace) }
-  while session.handle_event() {}
+  if not pace.sleeps or @probe.uart.wait_for_notice(0) { @take_turn(pace) }
+  while @handle_event() {}
+}
+
+fn delimited_session_at_the_limits(
+  seed: Int,
+  sleeps: Bool,
+  reads_late: Bool,
+  discards: Bool = false,
+) {
+  var rng = random.new(seed)
+  pace = random_pace(edit rng, sleeps, reads_late)
+  longest = 1 + rng.below(30)
+  shortest = 1 + sometimes(edit rng, longest - 1)
+  var session = Session.at_delimited_limits(rng, pace, longest, shortest)
+  session.send_many_delimited(longest, shortest)
+  if discards { session.polls_per_discard = 2 << session.rng.below(6) }
+  session.take_remaining_turns(pace)
   if discards { return session.expect_only_stale_missing() }
   expect session.expected == session.sent.size and session.outcomes.keys() == [:intact]
 }
@@ -636,6 +707,34 @@ test "at the limits, a discard only costs the messages that had begun" (seed: In
   (sleeps, reads_late) = (each(true, false), each(true, false))
   session_at_the_limits(seed, sleeps, reads_late, discards: true)
   delimited_session_at_the_limits(seed, sleeps, reads_late, discards: true)
+}
+
+test "at the limits, a discard with a true promise costs no reply, whatever was left over" (
+  seed: Int,
+) {
+  var rng = random.new(seed)
+  pace = random_pace(edit rng, each(true, false), each(true, false))
+  longest = 1 + rng.below(30)
+  var session = Session.at_delimited_limits(rng, pace, longest, shortest: 1)
+  while Int(session.last_value) + 2 * longest < 250 {
+    reply = session.send_reply(longest)
+
+    // Sometimes it gives up on a reply, whose notices may then come after the discard.
+    if session.rng.below(3) == 0 {
+      while session.is_line_busy() { session.take_turn(pace) }
+    } else {
+      session.take_remaining_turns(pace)
+      expect session.expected == reply + 1
+    }
+
+    // Even a sleeper doesn't wait for a notice before it makes a request.
+    session.is_promising = true
+    has_notice = session.probe.uart.wait_for_notice(0)
+    session.take_turn(Pace { ..pace, sleeps: pace.sleeps and has_notice })
+  }
+
+  session.finish()
+  session.expect_only_stale_missing()
 }
 
 // A sleeper whose receiver is made late, on a busy line whose notices nobody has collected.
