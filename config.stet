@@ -80,7 +80,7 @@ internal spec fn Config.is_true_to(self, truth: Truth) -> Bool {
   is_start_promised = @delimiter is some(delimiter) and delimiter.starts_between_messages
   truth.keeps(@timing_assumed_of(truth.line))
     and truth.line.delimiter == @delimiter?.byte
-    and truth.line.promised_start == if is_start_promised { truth.counted } else { none }
+    and if is_start_promised { truth.line.is_boundary(truth.counted) }
 }
 
 // With a delimiter, the line's pause time, message gap and response time can be anything.

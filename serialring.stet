@@ -286,6 +286,7 @@ pub fn Receiver.confirm(edit self, edit uart: any Uart, take message: Message) -
 // promise can make a tail pass as a message. One that has none ignores the promise.
 pub fn Receiver.discard(edit self, edit uart: any Uart, between_messages: Bool = false) {
   spec was = (old uart).truth()
+  spec is_promised = between_messages and (old self).has_delimiter()
 
   // It only returns if no message is held, and then leaves none waiting.
   claim (old @held) is none, @backlog.is_empty()
@@ -293,8 +294,17 @@ pub fn Receiver.discard(edit self, edit uart: any Uart, between_messages: Bool =
   // `next` offers nothing from before `fresh_from`.
   claim if (old self).is_in_step(was) and uart.truth().is_known { was.arrived <= @fresh_from() }
 
+  // After a true promise, the next byte to arrive isn't skipped.
+  claim if is_promised { @is_synchronized() }
+  claim if is_promised and (old self).is_in_step(was) and uart.truth().is_known {
+    if uart.truth().is_between_messages_since(was) { @is_receiving_from(was.arrived) }
+  }
+
   // Nothing counts as delivered or reported, so `next` still has to report every lap and loss.
-  claim @has_kept_up(old self, was, uart.truth())
+  claim if not is_promised or uart.truth().is_between_messages_since(was) {
+    @has_kept_up(old self, was, uart.truth())
+  }
+
   claim if (old self).is_in_step(was) and uart.truth().is_known {
     @delivered_to() == (old self).delivered_to()
   }
@@ -331,6 +341,9 @@ fn Receiver.discard_examined(edit self) {
 }
 
 fn Receiver.start_as_promised(edit self) {
+  proved require @config.delimiter is not none
+  claim if (old self).is_sound() and @truth.line.is_boundary(@count_at(@searched)) { @is_sound() }
+
   if @phase is :receiving(_) { return }
   @phase = :receiving(@searched)
   @padded_start = proof_only(@searched)

@@ -51,6 +51,12 @@ spec fn Receiver.pending_from(self) -> ByteNumber {
 
 internal spec fn Receiver.arriving_from(self) -> Size { @count_at(@pending_from()) }
 
+internal spec fn Receiver.is_receiving_from(self, start: Int) -> Bool {
+  @phase is :receiving(_) and @arriving_from() == start
+}
+
+internal spec fn Receiver.has_delimiter(self) -> Bool { @config.delimiter is not none }
+
 // All the bytes before this one have been discarded, if they hadn't been delivered.
 internal spec fn Receiver.fresh_from(self) -> Size { @count_at(@discarded_to) }
 

@@ -25,9 +25,9 @@ pub fn confirm(edit receiver: Receiver, edit uart: Replay, take message: Message
   receiver.confirm(edit uart, message)
 }
 
-pub fn discard(edit receiver: Receiver, edit uart: Replay) {
+pub fn discard(edit receiver: Receiver, edit uart: Replay, between_messages: Bool) {
   claim never allocates
   claim never frees
 
-  receiver.discard(edit uart)
+  receiver.discard(edit uart, between_messages)
 }

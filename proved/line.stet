@@ -12,10 +12,10 @@ pub data Line {
   is_last: List<Bool>,
   notices: List<Int>,
 
-  // If messages end at a delimiter, nothing is assumed about pauses or their notices. The first
-  // message may then begin at a promised start.
+  // If messages end at a delimiter, nothing is assumed about pauses or their notices. A message
+  // may then also begin wherever the program promises one, as it makes a receiver or discards.
   delimiter: u8? = none,
-  promised_start: Size? = none,
+  promised_starts: List<Size> = [],
 }
   where ring_size >= 2
     and bytes.size == arrivals.size
@@ -68,7 +68,7 @@ pub spec fn Line.has_only_delimiters(self, start: Int, end: Int) -> Bool {
 // Whether a message may begin at byte n.
 pub spec fn Line.is_boundary(self, n: Int) -> Bool {
   if @delimiter is not none {
-    return @is_delimiter(n - 1) or (@promised_start is some(start) and start == n)
+    return @is_delimiter(n - 1) or any start in @promised_starts { start == n }
   }
 
   0 < n <= @is_last.size and @is_last[n - 1]

@@ -9,15 +9,16 @@ import ./replay { Replay }
 // What a program may do while it holds a message.
 pub type Act = wait | poll | read_byte
 
-// If `next` returns a message, the program carries out the acts and then confirms it.
-pub type Turn = wait | poll | discard | next(List<Act>)
+// If `next` returns a message, the program carries out the acts and then confirms it. A discard
+// may promise that the line is between messages.
+pub type Turn = wait | poll | discard(Bool) | next(List<Act>)
 
 type Session {
   uart: Replay,
   receiver: Receiver,
 
-  // Whether the line keeps the promises in the receiver's settings.
-  has_right_settings: ProofOnly<Bool>,
+  // Whether the line keeps the promises in the receiver's settings, and in its discards so far.
+  keeps_promises: ProofOnly<Bool>,
 
   // Where the last intact message ended, and whether a loss has been reported since.
   expected: ProofOnly<Size>,
@@ -36,7 +37,7 @@ pub fn run(take uart: Replay, config: Config, turns: [Turn]) fails ConfigError {
   var session = Session {
     uart,
     receiver,
-    has_right_settings: proof_only(config.is_true_to(truth)),
+    keeps_promises: proof_only(config.is_true_to(truth)),
     expected: proof_only(truth.counted),
     laps_reported: proof_only(truth.laps.size),
   }
@@ -47,18 +48,27 @@ pub fn run(take uart: Replay, config: Config, turns: [Turn]) fails ConfigError {
     match turn {
       :wait => session.uart.wait()
       :poll => session.receiver.poll(edit session.uart)
-      :discard => session.discard()
+      :discard(between_messages) => session.discard(between_messages)
       :next(acts) => session.handle_event(acts)
     }
   }
 }
 
-fn Session.discard(edit self) {
+fn Session.discard(edit self, between_messages: Bool) {
   proved require @agrees()
   claim @agrees()
 
-  @stale = proof_only(@uart.truth().arrived)
-  @receiver.discard(edit @uart)
+  spec was = @uart.truth()
+  @stale = proof_only(was.arrived)
+  @receiver.discard(edit @uart, between_messages)
+
+  // Without a delimiter, it doesn't matter if the promise is false.
+  @keeps_promises = proof_only(
+    @keeps_promises
+      and if between_messages and was.line.delimiter is not none {
+        @uart.truth().is_between_messages_since(was)
+      }
+  )
 }
 
 fn Session.handle_event(edit self, acts: [Act]) {
@@ -156,7 +166,7 @@ fn Session.holds(self, rule: ProofOnly<Bool>) {
   proved require if @is_honest() { rule }
 }
 
-spec fn Session.is_honest(self) -> Bool { @has_right_settings and @uart.truth().is_known }
+spec fn Session.is_honest(self) -> Bool { @keeps_promises and @uart.truth().is_known }
 
 // Whether the receiver's account is the same as the program's.
 spec fn Session.agrees(self) -> Bool {

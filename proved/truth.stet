@@ -54,6 +54,11 @@ pub spec fn Truth.follows_wait(self, was: Truth) -> Bool {
   }
 }
 
+// No more bytes were counted than had arrived at `was`, and a message may begin at the next.
+pub spec fn Truth.is_between_messages_since(self, was: Truth) -> Bool {
+  @counted <= was.arrived and @line.is_boundary(was.arrived)
+}
+
 // The clock was read at some point during the call, and was up to a tick behind.
 pub spec fn Truth.follows_clock(self, was: Truth, reading: Int) -> Bool {
   @follows_wait(was)
