@@ -98,8 +98,10 @@ delimiter.
 Polling late can cost messages, but doesn't make a wrong one pass as intact. A wrong `Timing` can,
 since the receiver takes that on trust. So can a broken promise of `response_time`, by splitting or
 joining messages in the wrong place. A receiver that has lost its place doesn't rely on that promise
-to find it again. If your program can't always keep it, leave it out, and use a timer or a
-delimiter.
+to find it again. It loses its place at a possible lap, or if the arriving message is overrun, even
+one that a discard has cut. The overrun of a message that was already waiting doesn't count, so a
+tail can still follow that report. If your program can't always keep the promise, leave it out, and
+use a timer or a delimiter.
 
 There are two ways to poll: on a timer, or at every notice. For the second, unless you have a
 delimiter, promise in `response_time` how soon a poll collects each notice, and poll on a timer too
@@ -271,12 +273,32 @@ fn wait_for_reply(edit receiver: Receiver, edit uart: Simulator) -> Text? {
 - A receiver that was synchronized stays so, and the reply may begin just after the call. As at any
   poll, a possible lap or an overrun can still cost it its place.
 - If a message is still arriving, the rest of it is thrown away too, or its tail would pass as a
-  whole message. So if a stale message never gets its delimiter, the reply is lost with it.
+  whole message. So if a stale message never gets its delimiter, the reply is lost with it, unless
+  you give [the promise below](#devices-that-leave-something-after-a-reply).
 - Without a delimiter, keep the limit "to tell messages apart" between requests too. Otherwise the
   receiver may not know whether the stale message has ended, and then it's no longer synchronized.
   Poll until `is_synchronized()` before you send the request, or a quick reply can be lost.
 
 A late reply that only begins after the call isn't discarded.
+
+### Devices that leave something after a reply
+
+A device may print a prompt such as `"> "` after each reply's newline, or end its replies in
+`"\r\n"` when the delimiter is `'\r'`. The receiver can't know that such a leftover is finished, so
+a discard would cost the next reply. If you know, promise it:
+
+```stet
+receiver.discard(edit uart, between_messages: true)
+```
+
+The promise is that no byte arrives during the call, and that the next begins a message or is a
+delimiter. So wait for all of the leftover first. It's taken on trust, and **a false promise can
+make the tail of a message pass as a whole one.**
+
+- With a delimiter, the receiver is then synchronized, even if it wasn't before or the discard found
+  a possible lap. Nothing more is skipped, and the report is as for any discard.
+- For the limits above, `longest` has to allow for a leftover too.
+- Without a delimiter, the promise changes nothing.
 
 ## What's proved
 
@@ -289,8 +311,8 @@ states them.
 - Each `:message` or `:merged` begins and ends at a real boundary, even after an overrun. A
   `:message` has no boundary inside it.
 - With a delimiter, nothing is `:merged`, and a `:message` is never empty. It's all the bytes
-  between two successive delimiters, or between the promised start and the first, even if the
-  hardware overwrites bytes as they're searched.
+  between two successive delimiters, or between a promised start and the next, even if the hardware
+  overwrites bytes as they're searched. A discard with the promise counts as a promised start.
 - Intact messages come in order, and none comes twice. If anything but delimiters is missing between
   two, a loss is reported between them.
 - When `next` returns none, every message whose end has been found has been delivered, or a loss has
@@ -298,6 +320,8 @@ states them.
 - If a whole lap passes between two reads of the position, a `possible_lap` is reported before any
   later message, and before `next` returns none.
 - No byte that had arrived when `discard` was called is offered after it.
+- With a delimiter, a discard with the promise leaves the receiver synchronized, and it takes the
+  next byte for the start of a message, or a delimiter. This claim is on `discard` itself.
 
 They assume that:
 
@@ -305,9 +329,9 @@ They assume that:
   else collects its notices.
 - The line keeps its `Timing`. With a delimiter, only `byte_time`, `notice_delay` and `clock_tick`
   matter. The last two may be larger than they need to be.
-- Your program keeps the promises that it gives. `starts_between_messages` has to be true of the
-  line. Without a delimiter, no pause notice may wait longer than a `response_time` that you give,
-  even between requests or before the receiver is made.
+- Your program keeps the promises that it gives. With a delimiter, `starts_between_messages` and
+  each `between_messages` have to be true of the line. Without one, no pause notice may wait longer
+  than a `response_time` that you give, even between requests or before the receiver is made.
 
 Whatever the hardware does:
 
@@ -352,8 +376,9 @@ Your program's first release proves some of these claims again, which took 8 to 
   offered by the poll that finds it. tests/delimiters.tests compares each poll's events with a plain
   model.
 - That a discard costs a prompt program only the messages that had begun, and leaves it
-  synchronized. The same sessions at the limits check that. That it gives one `discarded` report, or
-  none if there was nothing to throw away, is checked by examples and the plain model.
+  synchronized. The same sessions at the limits check that, also with leftovers and the promise.
+  That it gives one `discarded` report, or none if there was nothing to throw away, is checked by
+  examples and the plain model.
 - That a search takes time in proportion to the new bytes alone. test/load.stet polls after each
   byte of a 16 MB message, and finds 500,000 messages in one poll.
 - The reasons that a loss gives, apart from a real lap's, and that a loss is the very next event
@@ -362,6 +387,7 @@ Your program's first release proves some of these claims again, which took 8 to 
 - That a receiver which is joining or has lost its place resumes at a real boundary even if
   `response_time` is broken, with discards or without. A boundary that's found without that promise
   is proved to be real, but that the receiver does without it at those times is only tested.
+- That a `Timing` can't leave out any setting but `response_time`, in test/required_settings.sh.
 - That `byte_time` rounds down, so that the line is never faster than assumed.
 - That the simulator behaves as the proofs assume, in tests/truth.tests. Nothing checks that of your
   own `Uart`, and nothing has been run on real hardware.
