@@ -1,4 +1,4 @@
-// Proves rules 1 to 4, 7 and 8 of NOTES.md for a whole session, on any honest hardware. The program
+// Proves rules 1 to 4 and 7 of NOTES.md for a whole session, on any honest hardware. The program
 // here makes the real calls, as late as it likes, and keeps its own account of what it has been
 // told. Each call of `holds` states a rule.
 
