@@ -2,205 +2,156 @@ import sim
 import tasks
 import ./hardware { Instant, Nanos, Notices, Timing, Uart }
 import ./simulator { Simulator }
+import ./tests/rig { Rig, joined_late, overrun, pauses, possible_lap, queue_full, report_of }
+import ./tests/timings { quick }
 
-const timing = Timing {
-  byte_time: 10,
-  pause_time: 20,
-  message_gap: 100,
-  notice_delay: 0,
-  clock_tick: 0,
-}
+const plain = Config { ..pauses, timing: quick }
+const rescuing = Config { ..plain, rescue_size: 8, rescue_margin: 4 }
 
-const plain = Config { timing, rescue_size: 0, rescue_margin: 0 }
-const rescuing = Config { timing, rescue_size: 8, rescue_margin: 4 }
-
-// A receiver on a ring of 16 bytes.
-type Rig { uart: Simulator, receiver: Receiver }
-
-fn Rig.new(config: Config = plain) -> Rig {
-  var uart = Simulator(16, config.timing), receiver = Receiver(edit uart, config)
-  uart.wait(20)
-  receiver.poll(edit uart)
-  Rig { uart, receiver }
-}
-
-// Sends messages, and polls often until they've arrived.
-fn Rig.receive(edit self, messages: [Str]) {
-  for message in messages { @uart.send(message) }
-  for _ in 0..3 { @poll_after(10) }
-  while not @uart.is_finished() { @poll_after(10) }
-}
-
-fn Rig.poll_after(edit self, time: Nanos) {
-  @uart.wait(time)
-  @receiver.poll(edit @uart)
-}
-
-fn Rig.text_of(self, message: Message) -> Text {
-  @receiver.view(@uart, message).to_list().utf8_lossy()
-}
-
-// Reads and describes all the events. `interrupt` runs while each message is held.
-fn Rig.events_with(edit self, interrupt: fn(edit Rig)) -> List<Text> {
-  var events = List<Text>()
-  while @receiver.next() is some(event) {
-    (label, message) = match take event {
-      :message(message) => ("", message)
-      :merged(message) => ("merged ", message)
-      :lost(loss) => {
-        events.push("{loss}")
-        continue
-      }
-    }
-
-    interrupt(edit self)
-    text = @text_of(message)
-    events.push(match @receiver.confirm(edit @uart, message) {
-      :intact => "{label}{text}"
-      :overwritten => "rejected {text}"
-    })
-  }
-
-  events
-}
-
-fn Rig.events(edit self) -> List<Text> {
-  @events_with((edit _) => {})
+// A receiver on a ring of 16 bytes, which has seen that the line is silent.
+fn synchronized_rig(config: Config = plain) -> Rig {
+  var rig = Rig(config)
+  rig.poll_after(config.timing.pause_time)
+  rig
 }
 
 test "messages are delivered in order, around the end of the ring" {
-  var rig = Rig()
+  var rig = synchronized_rig()
   for _ in 0..16 {
-    rig.receive(["one", "2", "and three"])
-    expect rig.events() == ["one", "2", "and three"]
+    rig.receive_messages(["one", "2", "and three"])
+    expect rig.read_events() == ["one", "2", "and three"]
   }
 }
 
 test "a message can be one byte shorter than the ring" {
-  var rig = Rig()
-  rig.receive(["fifteen letters"])
-  expect rig.events() == ["fifteen letters"]
-  rig.receive(["x".repeat(each(16, 17, 100)), "next"])
-  expect rig.events() == ["the ring was overrun", "next"]
+  var rig = synchronized_rig()
+  rig.receive_messages(["fifteen letters"])
+  expect rig.read_events() == ["fifteen letters"]
+  rig.receive_messages(["x".repeat(each(16, 17, 100)), "next"])
+  expect rig.read_events() == [overrun, "next"]
 }
 
 test "a message that's overwritten as it's read is rejected, without a poll in between" {
-  var rig = Rig()
-  rig.receive(["open valve 1"])
+  var rig = synchronized_rig()
+  rig.receive_messages(["open valve 1"])
   rig.uart.send("....SHUT")
-  events = rig.events_with((edit held) => held.uart.wait(150))
-  expect events == ["rejected SHUT valve 1", "the ring was overrun"]
+  events = rig.read_events_with((edit held) => held.uart.wait(150))
+  expect events == ["rejected SHUT valve 1", overrun]
 }
 
 test "an exact lap is reported, and the rest of that message is skipped" {
-  var rig = Rig()
+  var rig = synchronized_rig()
   rig.uart.send("0123456789abcdef tail")
   rig.poll_after(160)
-  expect rig.events() == ["a lap may have been missed"]
+  expect rig.read_events() == [possible_lap]
   expect not rig.receiver.is_synchronized()
-  rig.receive(["next"])
-  expect rig.events() == ["next"]
+  rig.receive_messages(["next"])
+  expect rig.read_events() == ["next"]
 }
 
 test "a sleeper that oversleeps a lap doesn't resume in the middle of a message" {
-  var rig = Rig(Config { ..plain, timing: Timing { ..timing, response_time: 10 } })
+  var rig = synchronized_rig(Config { ..plain, timing: Timing { ..quick, response_time: 10 } })
   rig.uart.send("0123456789abcdef")
   rig.uart.send("do not open")
 
   // It wakes after "do not ", and finds the first message's pause notice.
   rig.poll_after(325)
-  rig.receive(["next"])
-  expect rig.events() == ["a lap may have been missed", "next"]
+  rig.receive_messages(["next"])
+  expect rig.read_events() == [possible_lap, "next"]
 }
 
 test "the overrun of a waiting message doesn't cost a prompt sleeper the one behind it" {
-  var rig = Rig(Config { ..plain, timing: Timing { ..timing, response_time: 10 } })
+  var rig = synchronized_rig(Config { ..plain, timing: Timing { ..quick, response_time: 10 } })
   rig.uart.send("fifteen letters", slowdown: 9)
   rig.uart.send("next")
   while rig.uart.wait_for_notice(1000) { rig.poll_after(10) }
-  expect rig.events() == ["the ring was overrun", "next"]
+  expect rig.read_events() == [overrun, "next"]
 }
 
 test "a long silence isn't taken for a lap" {
-  var rig = Rig()
-  rig.receive(["kept"])
+  var rig = synchronized_rig()
+  rig.receive_messages(["kept"])
   rig.poll_after(1 << 58)
-  expect rig.events() == ["kept"]
+  expect rig.read_events() == ["kept"]
 }
 
 test "messages whose notices merged are offered together" {
-  var rig = Rig()
+  var rig = synchronized_rig()
   rig.uart.send("ab")
   rig.uart.send("cd")
   rig.poll_after(1000)
   rig.poll_after(20)
-  rig.receive(["ef"])
-  expect rig.events() == ["merged abcd", "ef"]
+  rig.receive_messages(["ef"])
+  expect rig.read_events() == ["merged abcd", "ef"]
 }
 
 test "a receiver that starts during a message skips it" {
-  var uart = Simulator(16, timing)
+  var uart = Simulator(16, quick)
   uart.send("half a message")
   uart.wait(70)
-  receiver = Receiver(edit uart, plain)
-  var rig = Rig { uart, receiver }
-  rig.receive(["whole"])
-  expect rig.events() == ["the line was already busy", "whole"]
+  var rig = Rig.on(uart, plain)
+  rig.receive_messages(["whole"])
+  expect rig.read_events() == [joined_late, "whole"]
 }
 
 test "a full queue keeps its oldest messages" {
-  var rig = Rig(Config { ..plain, max_messages: 2 })
-  rig.receive(["a", "b", "c", "d"])
-  expect rig.events() == ["a", "b", "max_messages were already waiting"]
+  var rig = synchronized_rig(Config { ..plain, max_messages: 2 })
+  rig.receive_messages(["a", "b", "c", "d"])
+  expect rig.read_events() == ["a", "b", queue_full]
 }
 
 test "rescued messages survive any number of laps" {
-  var rig = Rig(rescuing)
-  rig.receive(["one", "other", "four"])
-  rig.receive(["five"])
+  var rig = synchronized_rig(rescuing)
+  rig.receive_messages(["one", "other", "four"])
+  rig.receive_messages(["five"])
   rig.uart.send("x".repeat(100))
   rig.poll_after(2000)
-  expect rig.events() == ["one", "other", "a lap may have been missed, and the ring was overrun"]
+  expect rig.read_events() == ["one", "other", report_of([possible_lap, overrun])]
 }
 
 test "a message stays in the ring until it's within the margin" {
   later_bytes = each(8, 9)
-  var rig = Rig(rescuing)
-  rig.receive(["one", "x".repeat(later_bytes)])
+  var rig = synchronized_rig(rescuing)
+  rig.receive_messages(["one", "x".repeat(later_bytes)])
   expect rig.receiver.backlog.oldest()?.is_rescued == (later_bytes == 9)
 }
 
 test "a message can be rescued while it's being read" {
-  var rig = Rig(rescuing)
-  rig.receive(["held"])
-  events = rig.events_with((edit held) => held.receive(["x".repeat(40)]))
-  expect events == ["held", "the ring was overrun"]
+  var rig = synchronized_rig(rescuing)
+  rig.receive_messages(["held"])
+  events = rig.read_events_with((edit held) => held.receive_messages(["x".repeat(40)]))
+  expect events == ["held", overrun]
 }
 
 test "a message that ends during a rescue is rescued by the same poll" {
-  var rig = Rig(Config { ..rescuing, rescue_size: 16 })
-  rig.receive(["one"])
+  var rig = synchronized_rig(Config { ..rescuing, rescue_size: 16 })
+  rig.receive_messages(["one"])
   rig.uart.send("twelve bytes")
   while rig.uart.bytes_received < 11 { rig.poll_after(10) }
   rig.uart.wait(40)
 
   // The pause is noticed while "one" is being copied.
   rig.uart.stall_reads([0, 0, 0, 20])
-  rig.receiver.poll(edit rig.uart)
+  rig.poll()
 
   // No more than the margin arrives before the next poll.
   rig.uart.send("next")
   rig.poll_after(110)
-  rig.receive([])
-  expect rig.events() == ["one", "twelve bytes", "next"]
+  rig.wait(100)
+  expect rig.read_events() == ["one", "twelve bytes", "next"]
 }
 
 data Turn { size: u8, wait: u8, stalls: [u8; 4] }
 
 fn expect_none_left_in_danger(turns: [Turn]) {
   margin = each(4, 12, 16)
-  var rig =
-    Rig(Config { timing, max_messages: each(2, 32), rescue_size: 99, rescue_margin: margin })
+  var rig = synchronized_rig(Config {
+    ..plain,
+    max_messages: each(2, 32),
+    rescue_size: 99,
+    rescue_margin: margin,
+  })
+
   for turn in turns { rig.uart.send("x".repeat(1 + turn.size % 8)) }
   for turn in turns {
     rig.uart.stall_reads(turn.stalls.map(stall => Nanos(stall % 32)))
@@ -223,28 +174,28 @@ test "a spoiled copy doesn't cost a later message its rescue" {
 }
 
 test "a copy that the hardware spoils is never delivered" {
-  var rig = Rig(rescuing)
-  rig.receive(["spoiled"])
+  var rig = synchronized_rig(rescuing)
+  rig.receive_messages(["spoiled"])
   rig.uart.send("x".repeat(12))
   rig.uart.wait(120)
 
   // The poll sees the danger, and is held up before it copies.
   rig.uart.stall_reads([0, 0, 0, 50])
-  rig.receiver.poll(edit rig.uart)
-  rig.receive([])
-  expect rig.events() == ["the ring was overrun", "x".repeat(12)]
+  rig.poll()
+  rig.wait(100)
+  expect rig.read_events() == [overrun, "x".repeat(12)]
 }
 
 test "a message that's too large to rescue doesn't hold up the next" {
-  var rig = Rig(rescuing)
-  rig.receive(["too large", "small", "fifteen letters"])
-  expect rig.events() == ["the ring was overrun", "small", "fifteen letters"]
+  var rig = synchronized_rig(rescuing)
+  rig.receive_messages(["too large", "small", "fifteen letters"])
+  expect rig.read_events() == [overrun, "small", "fifteen letters"]
 }
 
 test "confirming a rescued message makes room for one that's waiting" {
-  var rig = Rig(Config { ..rescuing, rescue_size: 5, rescue_margin: 16 }), reads = 0
-  rig.receive(["first", "later"])
-  events = rig.events_with((edit held) => {
+  var rig = synchronized_rig(Config { ..rescuing, rescue_size: 5, rescue_margin: 16 }), reads = 0
+  rig.receive_messages(["first", "later"])
+  events = rig.read_events_with((edit held) => {
     reads += 1
     if reads == 2 {
       held.uart.send("x".repeat(40))
@@ -252,19 +203,19 @@ test "confirming a rescued message makes room for one that's waiting" {
     }
   })
 
-  expect events == ["first", "later", "a lap may have been missed"]
+  expect events == ["first", "later", possible_lap]
 }
 
 test "a lost message behind a rescued one gives up its place in the queue" {
-  var rig = Rig(Config { ..rescuing, max_messages: 2 })
-  rig.receive(["rescued", "lost", "fifteen letters"])
-  expect rig.events() == ["rescued", "the ring was overrun", "fifteen letters"]
+  var rig = synchronized_rig(Config { ..rescuing, max_messages: 2 })
+  rig.receive_messages(["rescued", "lost", "fifteen letters"])
+  expect rig.read_events() == ["rescued", overrun, "fifteen letters"]
 }
 
 fn ask_while_holding() {
-  var rig = Rig()
-  rig.receive(["a", "b"])
-  _ = rig.events_with((edit held) => { _ = held.events() })
+  var rig = synchronized_rig()
+  rig.receive_messages(["a", "b"])
+  _ = rig.read_events_with((edit held) => { _ = held.read_events() })
 }
 
 test "only one message can be held at a time" {
@@ -282,11 +233,11 @@ fn Rig.hold(edit self) -> Message {
 }
 
 fn confirm_with_another_receiver() -> Verdict {
-  var rig = Rig(), other = Rig()
-  rig.receive(["open"])
-  other.receive(["shut"])
+  var rig = synchronized_rig(), other = synchronized_rig()
+  rig.receive_messages(["open"])
+  other.receive_messages(["shut"])
   message = rig.hold()
-  rig.receive(["x".repeat(16)])
+  rig.receive_messages(["x".repeat(16)])
   other.receiver.confirm(edit other.uart, message)
 }
 
@@ -296,10 +247,10 @@ test "a receiver doesn't vouch for a message that was overwritten in another's r
 }
 
 fn use_another_uart(is_viewing: Bool) {
-  var rig = Rig(), other = Simulator(8, timing)
-  rig.receive(["a"])
+  var rig = synchronized_rig(), other = Simulator(8, quick)
+  rig.receive_messages(["a"])
   if not is_viewing { rig.receiver.poll(edit other) }
-  _ = rig.events_with((edit held) => if is_viewing { swap(edit held.uart, edit other) })
+  _ = rig.read_events_with((edit held) => if is_viewing { swap(edit held.uart, edit other) })
 }
 
 test "a UART whose ring has another size isn't read" {
@@ -341,7 +292,7 @@ test "a clock that goes back, or a position outside the ring, isn't believed" {
 
 test "a coarse clock may stand still, but can't go back by even part of a tick" {
   sim.allow_panics(1)
-  coarse = Config { ..plain, timing: Timing { ..timing, clock_tick: 4 } }
+  coarse = Config { ..plain, timing: Timing { ..quick, clock_tick: 4 } }
   expect poll_once(BrokenUart { clock: [6, 6, 6, 6] }, coarse) succeeds
   backward = BrokenUart { clock: [4, 6, 5, 7] }
   expect tasks.isolated(() => poll_once(backward, coarse)) fails tasks.StopReport { .. }

@@ -1,0 +1,75 @@
+// A receiver on a simulated line, for examples. Only the methods with `read` in their names take
+// events, which they return as text. The others leave them waiting.
+
+import serialring { Config, Message, Receiver }
+import ../hardware { Nanos }
+import ../simulator { Simulator }
+import ./timings { usual }
+
+pub const pauses = Config { timing: usual, rescue_size: 0, rescue_margin: 0 }
+
+// The text of a report that has just one reason.
+pub const possible_lap = "a lap may have been missed"
+pub const overrun = "the ring was overrun"
+pub const queue_full = "max_messages were already waiting"
+pub const joined_late = "the line was already busy"
+pub const discarded = "the input was discarded"
+
+pub fn report_of(reasons: [Str]) -> Text { reasons.join(", and ") }
+
+// Time passes in steps of `poll_interval`, which is one byte's time unless a test changes it.
+pub data Rig { uart: Simulator, receiver: Receiver, poll_interval: Nanos }
+
+pub fn Rig.new(config: Config, ring_size: Size = 16) -> Rig {
+  Rig.on(Simulator(ring_size, config.timing), config)
+}
+
+// Makes the receiver on hardware that may be running already.
+pub fn Rig.on(take uart: Simulator, config: Config) -> Rig {
+  receiver = Receiver(edit uart, config)
+  Rig { uart, receiver, poll_interval: config.timing.byte_time }
+}
+
+pub fn Rig.poll(edit self) { @receiver.poll(edit @uart) }
+
+pub fn Rig.poll_after(edit self, time: Nanos) {
+  @uart.wait(time)
+  @poll()
+}
+
+pub fn Rig.wait(edit self, time: Nanos) {
+  for _ in 0..time by @poll_interval { @poll_after(@poll_interval) }
+}
+
+// Sends messages with a gap after each, and polls until the last one's pause has been noticed.
+pub fn Rig.receive_messages(edit self, messages: [Str]) {
+  for message in messages { @uart.send(message) }
+  while not @uart.is_finished() { @poll_after(@poll_interval) }
+}
+
+pub fn Rig.read_events(edit self) -> List<Text> {
+  @read_events_with((edit _) => {})
+}
+
+// `interrupt` runs while each message is held.
+pub fn Rig.read_events_with(edit self, interrupt: fn(edit Rig)) -> List<Text> {
+  var events = List<Text>()
+  while @receiver.next() is some(event) {
+    events.push(match take event {
+      :message(message) => @read_message(message, interrupt)
+      :merged(messages) => "merged {@read_message(messages, interrupt)}"
+      :lost(loss) => "{loss}"
+    })
+  }
+
+  events
+}
+
+fn Rig.read_message(edit self, take message: Message, interrupt: fn(edit Rig)) -> Text {
+  interrupt(edit self)
+  text = @receiver.view(@uart, message).to_list().utf8_lossy()
+  match @receiver.confirm(edit @uart, message) {
+    :intact => text
+    :overwritten => "rejected {text}"
+  }
+}
