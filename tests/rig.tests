@@ -1,12 +1,14 @@
 // A receiver on a simulated line, for examples. Only the methods with `read` in their names take
 // events, which they return as text. The others leave them waiting.
 
-import serialring { Config, Message, Receiver }
+import serialring { Config, Delimiter, Message, Receiver }
 import ../hardware { Nanos }
 import ../simulator { Simulator }
-import ./timings { usual }
+import ./timings { second, usual }
 
 pub const pauses = Config { timing: usual, rescue_size: 0, rescue_margin: 0 }
+pub const newline = Delimiter { byte: '\n', starts_between_messages: true }
+pub const lines = Config { ..pauses, delimiter: newline }
 
 // The text of a report that has just one reason.
 pub const possible_lap = "a lap may have been missed"
@@ -37,14 +39,30 @@ pub fn Rig.poll_after(edit self, time: Nanos) {
   @poll()
 }
 
+fn Rig.step(edit self, polls: Bool) {
+  @uart.wait(@poll_interval)
+  if polls { @poll() }
+}
+
 pub fn Rig.wait(edit self, time: Nanos) {
-  for _ in 0..time by @poll_interval { @poll_after(@poll_interval) }
+  for _ in 0..time by @poll_interval { @step(polls: true) }
+}
+
+pub fn Rig.wait_for_bytes(edit self, count: Size, polls: Bool = true) {
+  total = @uart.bytes_received + count
+  while @uart.bytes_received < total { @step(polls) }
+}
+
+// Sends bytes with no pause among them, and waits until they've arrived.
+pub fn Rig.receive(edit self, bytes: [u8], polls: Bool = true) {
+  @uart.send(bytes)
+  @wait_for_bytes(bytes.size, polls)
 }
 
 // Sends messages with a gap after each, and polls until the last one's pause has been noticed.
 pub fn Rig.receive_messages(edit self, messages: [Str]) {
   for message in messages { @uart.send(message) }
-  while not @uart.is_finished() { @poll_after(@poll_interval) }
+  while not @uart.is_finished() { @step(polls: true) }
 }
 
 pub fn Rig.read_events(edit self) -> List<Text> {
@@ -72,4 +90,28 @@ fn Rig.read_message(edit self, take message: Message, interrupt: fn(edit Rig)) -
     :intact => text
     :overwritten => "rejected {text}"
   }
+}
+
+pub fn Rig.poll_and_read(edit self) -> List<Text> {
+  @poll()
+  @read_events()
+}
+
+// Polls after every byte, and reads each event at once.
+pub fn Rig.receive_and_read(edit self, bytes: [u8]) -> List<Text> {
+  @uart.send(bytes)
+  var events = List<Text>()
+  for _ in bytes {
+    @wait_for_bytes(1)
+    events += @read_events()
+  }
+
+  events
+}
+
+// Polls and reads at every notice, until there's none for a second.
+pub fn Rig.read_at_notices(edit self) -> List<Text> {
+  var events = List<Text>()
+  while @uart.wait_for_notice(second) { events += @poll_and_read() }
+  events
 }
