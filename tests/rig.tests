@@ -39,6 +39,10 @@ pub fn Rig.poll_after(edit self, time: Nanos) {
   @poll()
 }
 
+pub fn Rig.discard(edit self, between_messages: Bool = false) {
+  @receiver.discard(edit @uart, between_messages)
+}
+
 fn Rig.step(edit self, polls: Bool) {
   @uart.wait(@poll_interval)
   if polls { @poll() }
@@ -113,5 +117,16 @@ pub fn Rig.receive_and_read(edit self, bytes: [u8]) -> List<Text> {
 pub fn Rig.read_at_notices(edit self) -> List<Text> {
   var events = List<Text>()
   while @uart.wait_for_notice(second) { events += @poll_and_read() }
+  events
+}
+
+// Polls and reads after every step, for this long.
+pub fn Rig.read_for(edit self, time: Nanos) -> List<Text> {
+  var events = @read_events()
+  for _ in 0..time by @poll_interval {
+    @step(polls: true)
+    events += @read_events()
+  }
+
   events
 }
