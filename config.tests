@@ -1,11 +1,6 @@
-const timing = Timing {
-  byte_time: 10,
-  pause_time: 11,
-  message_gap: 11,
-  notice_delay: 0,
-  clock_tick: 0,
-}
+import ./tests/timings { usual }
 
+const timing = Timing { ..usual, byte_time: 10, pause_time: 11, message_gap: 11 }
 const least = Config { timing, max_messages: 1, rescue_size: 0, rescue_margin: 0 }
 
 test "the smallest settings that work are accepted, and anything less is refused" {
@@ -47,17 +42,7 @@ test "the longest tick and delay are refused without overflowing" {
 
 test "without a delimiter, a response and two ticks have to fit in the quiet time" {
   (clock_tick, notice_delay, refused) = each((0, 0, 7000), (1000, 0, 5000), (1000, 500, 4500))
-  var config = Config {
-    ..least,
-    timing: Timing {
-      byte_time: 1000,
-      pause_time: 3000,
-      message_gap: 10_000,
-      notice_delay,
-      clock_tick,
-    },
-  }
-
+  var config = Config { ..least, timing: Timing { ..usual, notice_delay, clock_tick } }
   expect config.check(1024) succeeds
   config.timing.response_time = refused - 1
   expect config.check(1024) succeeds

@@ -1,16 +1,9 @@
 import sim
 import tasks
-
-const timing = Timing {
-  byte_time: 10,
-  pause_time: 20,
-  message_gap: 100,
-  notice_delay: 0,
-  clock_tick: 0,
-}
+import ./tests/timings { quick }
 
 test "bytes go around the ring, over whatever was there" {
-  var uart = Simulator(4, timing)
+  var uart = Simulator(4, quick)
   uart.send("abcdef")
   uart.wait(60)
   expect uart.ring() == "efcd".bytes and uart.bytes_received == 6
@@ -18,7 +11,7 @@ test "bytes go around the ring, over whatever was there" {
 }
 
 test "a slot changes before the counter does" {
-  var uart = Simulator(4, timing)
+  var uart = Simulator(4, quick)
   uart.send("a")
   uart.wait(9)
   expect uart.ring()[0] == 'a'
@@ -27,7 +20,7 @@ test "a slot changes before the counter does" {
 
 test "each notice is raised after its delay" {
   delay = each(0, 7)
-  var uart = Simulator(4, Timing { ..timing, notice_delay: delay })
+  var uart = Simulator(4, Timing { ..quick, notice_delay: delay })
   uart.send("abcd")
   expected = [
     (20, Notices { halfway: true }),
@@ -46,7 +39,7 @@ test "each notice is raised after its delay" {
 }
 
 test "notices that aren't collected merge" {
-  var uart = Simulator(4, timing)
+  var uart = Simulator(4, quick)
   for _ in 0..3 { uart.send("abcd") }
   uart.wait(1000)
   expect uart.collect_notices() == Notices { halfway: true, end: true, pause: true }
@@ -54,7 +47,7 @@ test "notices that aren't collected merge" {
 }
 
 test "messages are kept apart, and can be delayed or slowed" {
-  var uart = Simulator(8, timing)
+  var uart = Simulator(8, quick)
   uart.send("a")
   uart.send("bc", delay: 3, slowdown: 5)
   for count, time in [10, 113, 128] {
@@ -66,7 +59,7 @@ test "messages are kept apart, and can be delayed or slowed" {
 }
 
 test "a stall follows the read, and a coarse clock rounds down" {
-  var uart = Simulator(8, Timing { ..timing, clock_tick: 8 })
+  var uart = Simulator(8, Timing { ..quick, clock_tick: 8 })
   uart.send("abcd")
   uart.stall_reads([30])
   expect uart.position() == 0
@@ -75,7 +68,7 @@ test "a stall follows the read, and a coarse clock rounds down" {
 }
 
 fn time_after_longest_waits(count: Size) -> Instant {
-  var uart = Simulator(4, timing)
+  var uart = Simulator(4, quick)
   for _ in 0..count { uart.wait(1 << 58) }
   uart.time
 }
@@ -87,7 +80,7 @@ test "the clock runs to the last instant, and no further" {
 }
 
 fn delay_notices(delay: Nanos) {
-  var uart = Simulator(4, Timing { ..timing, notice_delay: 7 })
+  var uart = Simulator(4, Timing { ..quick, notice_delay: 7 })
   uart.set_notice_delay(delay)
 }
 

@@ -1,18 +1,11 @@
 import ../simulator { Simulator }
+import ../tests/timings { quick }
 import ./laps { advance_between }
 import ./sample { read_sample }
 
-const usual = Timing {
-  byte_time: 10,
-  pause_time: 20,
-  message_gap: 100,
-  notice_delay: 0,
-  clock_tick: 0,
-}
-
 // Two messages arrive, at 110 to 140 and at 240 to 270. The result has a character for the sample
 // at each time: "1" for a boundary after one message, "+" after one or more, and "." for neither.
-fn findings(times: [Int], timing: Timing = usual) -> Text {
+fn findings(times: [Int], timing: Timing = quick) -> Text {
   var uart = Simulator(64, timing)
   uart.send("abcd", delay: 100)
   uart.send("efgh")
@@ -35,7 +28,7 @@ fn findings(times: [Int], timing: Timing = usual) -> Text {
 
 test "silence is a boundary once its notice is due" {
   expect findings([19, 20]) == ".1"
-  expect findings([24, 25], Timing { ..usual, notice_delay: 5 }) == ".1"
+  expect findings([24, 25], Timing { ..quick, notice_delay: 5 }) == ".1"
 }
 
 test "a prompt notice marks a boundary" {
@@ -56,12 +49,12 @@ test "two notices that merged don't look like one message" {
 }
 
 test "a notice that the hardware raises during the next message isn't a boundary" {
-  slow = Timing { ..usual, notice_delay: 95 }
+  slow = Timing { ..quick, notice_delay: 95 }
   expect findings([135, 145, 245, 254, 256, 275, 384, 385], slow) == ".......+"
 }
 
 test "a promise to respond in time lets a program sleep until the notice" {
   expect findings([20, 160, 290]) == "1.."
-  expect findings([20, 160, 290], Timing { ..usual, response_time: 79 }) == "111"
-  expect findings([20, 160, 290], Timing { ..usual, response_time: 80 }) == "1.."
+  expect findings([20, 160, 290], Timing { ..quick, response_time: 79 }) == "111"
+  expect findings([20, 160, 290], Timing { ..quick, response_time: 80 }) == "1.."
 }

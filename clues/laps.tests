@@ -1,14 +1,7 @@
 import ../hardware { Nanos, Notices }
 import ../simulator { Simulator }
+import ../tests/timings { quick }
 import ./sample { read_sample }
-
-const timing = Timing {
-  byte_time: 10,
-  pause_time: 20,
-  message_gap: 100,
-  notice_delay: 0,
-  clock_tick: 0,
-}
 
 const both = Notices { halfway: true, end: true }
 
@@ -16,7 +9,7 @@ const both = Notices { halfway: true, end: true }
 fn judge(from: Size, to: Size, elapsed: Int, notices: Notices, notice_delay: Size) -> (Int, Bool) {
   before = Sample { started: 0, notices: Notices {}, position: from, finished: 0 }
   after = Sample { started: elapsed, notices, position: to, finished: elapsed }
-  advance = advance_between(before, after, 16, Timing { ..timing, notice_delay })
+  advance = advance_between(before, after, 16, Timing { ..quick, notice_delay })
   (advance.bytes, advance.may_have_lapped)
 }
 
@@ -42,7 +35,7 @@ test "a notice that may still be on its way rules nothing out" {
 }
 
 test "the largest ring and the slowest line can be judged at the end of the clock" {
-  slow = Timing { ..timing, byte_time: 1 << 58 }
+  slow = Timing { ..quick, byte_time: 1 << 58 }
   before = Sample { started: 0, notices: both, position: 1, finished: 0 }
   after = Sample { started: 1 << 62, notices: both, position: 0, finished: (1 << 62) + (1 << 58) }
   expect not advance_between(before, after, 1 << 56, slow).may_have_lapped
@@ -53,7 +46,7 @@ type RingSize = Int where 2 <= it <= 12
 data Wait { time: u8, notice_delay: u8, stalls: [u8; 4] }
 
 test "the advance is right unless a lap is reported" (size: RingSize, waits: List<Wait>) {
-  late = Timing { ..timing, notice_delay: each(0, 25), clock_tick: each(0, 16) }
+  late = Timing { ..quick, notice_delay: each(0, 25), clock_tick: each(0, 16) }
   var uart = Simulator(size, late)
   uart.send([u8(0); 1000])
   var before = read_sample(edit uart, size, late), counted = 0
