@@ -223,15 +223,6 @@ test "only one message can be held at a time" {
   expect tasks.isolated(() => ask_while_holding()) fails tasks.StopReport { .. }
 }
 
-fn Rig.hold(edit self) -> Message {
-  event = @receiver.next() else panic("there's no event")
-  match take event {
-    :message(message) => message
-    :merged(messages) => messages
-    :lost(_) => panic("there's a loss")
-  }
-}
-
 fn confirm_with_another_receiver() -> Verdict {
   var rig = synchronized_rig(), other = synchronized_rig()
   rig.receive_messages(["open"])

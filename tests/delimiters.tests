@@ -5,7 +5,7 @@ import serialring { Config, Delimiter, Loss }
 import ../hardware { Nanos, Timing, byte_time }
 import ../simulator { Simulator }
 import ./limits { least_margin, least_queue }
-import ./rig { Rig, joined_late, lines, overrun, possible_lap, queue_full }
+import ./rig { Rig, joined_late, joining, lines, overrun, possible_lap, queue_full }
 import ./timings { second, usual }
 
 // Polls once, when all the bytes have arrived.
@@ -48,6 +48,24 @@ test "a promised start is a boundary, wherever it is in the ring and whatever li
   expect rig.receive_and_read("help\n") == ["help"]
 }
 
+test "a view has a second slice only if the message wraps around the ring" {
+  var rig = Rig(lines)
+  rig.uart.send("0123456789\nabcdefgh\n")
+  for (before_end, after_end) in [("0123456789", ""), ("abcde", "fgh")] {
+    rig.wait_for_bytes(before_end.size + after_end.size + 1)
+    message = rig.hold()
+    view = rig.receiver.view(rig.uart, message)
+    expect view.first == before_end.bytes and view.second == after_end.bytes
+    expect rig.receiver.confirm(edit rig.uart, message) == :intact
+    expect rig.read_events().is_empty()
+  }
+}
+
+test "a ring of three holds a message of one byte" {
+  var rig = Rig(lines, 3)
+  expect rig.receive_and_read("a\nbc\nd\n") == ["a", overrun, "d"]
+}
+
 test "a message can be two bytes shorter than the ring" {
   var rig = Rig(lines)
   events = rig.receive_and_read("abcdefghijklmn\nabcdefghijklmno\nok\n")
@@ -69,6 +87,11 @@ test "after a lap, delivery resumes at the first delimiter that the position has
   expect read_in_one_poll(edit rig, "one\ntwo\ndo not open\ngo\n") == [possible_lap, "go"]
 }
 
+test "a new receiver that meets a lap doesn't also report that it joined late" {
+  var rig = Rig(joining)
+  expect read_in_one_poll(edit rig, "please do not ever open\nok\n") == [possible_lap, "ok"]
+}
+
 test "after an exact lap, nothing in the ring is new" {
   var rig = Rig(lines)
   expect read_in_one_poll(edit rig, "one\ntwo\n\ndo not ") == [possible_lap]
@@ -87,6 +110,19 @@ test "delimiters take no room in the rescue area or the queue" {
   var rig = Rig(Config { ..lines, rescue_size: 6, rescue_margin: 4 })
   rig.receive("abc\ndef\n" + "\n".repeat(40))
   expect rig.read_events() == ["abc", "def"]
+}
+
+test "a message that doesn't fit the rescue area holds up the next until it's overrun" {
+  polls = each(true, false)
+  var rig = Rig(Config { ..lines, rescue_size: 6, rescue_margin: 16 })
+  rig.uart.send("abcd\nefg\nh\n" + "\n".repeat(14))
+  rig.wait_for_bytes(11)
+  rig.wait_for_bytes(14, polls)
+  if polls {
+    expect rig.read_events() == ["abcd", overrun, "h"]
+  } else {
+    expect rig.poll_and_read() == ["abcd", overrun]
+  }
 }
 
 test "one poll can fill the queue" {

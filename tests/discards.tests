@@ -4,11 +4,12 @@ import serialring { Config, Delimiter }
 import sim
 import tasks
 import ../hardware { Nanos, Timing }
-import ./rig { Rig, discarded, joined_late, lines, pauses, possible_lap, report_of }
+import ./rig {
+  Rig, discarded, joined_late, joining, lines, overrun, pauses, possible_lap, queue_full, report_of,
+}
 import ./timings { usual }
 
 const responsive = Timing { ..usual, response_time: 2000 }
-const joining = Config { ..pauses, delimiter: Delimiter { byte: '\n' } }
 
 test "stale messages give one report, whether or not a poll has seen them" {
   var rig = Rig(lines, 64)
@@ -258,6 +259,23 @@ test "a discard with the promise reports a lap, and is synchronized after it" {
   expect rig.receiver.is_synchronized()
   rig.uart.send(each("ok\n", "\nok\n"))
   expect rig.read_for(20_000) == [report_of([possible_lap, discarded]), "ok"]
+}
+
+test "a discard with the promise reports a full queue" {
+  var rig = Rig(Config { ..lines, max_messages: 2 }, 16)
+  rig.receive("a\nb\nc\n> ")
+  rig.discard(between_messages: true)
+  expect rig.receive_and_read("ok\n") == [report_of([queue_full, discarded]), "ok"]
+}
+
+test "after an overrun, only a discard with the promise saves the next message" {
+  between_messages = each(true, false)
+  var rig = Rig(lines, 16)
+  rig.receive("x".repeat(20))
+  rig.discard(between_messages)
+  report = report_of([overrun, discarded])
+  expected: List<Text> = if between_messages { [report, "ok", "go"] } else { [report, "go"] }
+  expect rig.receive_and_read("ok\ngo\n") == expected
 }
 
 test "a discard with the promise ends the skipping that one without it began" {

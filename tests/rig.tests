@@ -1,5 +1,5 @@
-// A receiver on a simulated line, for examples. Only the methods with `read` in their names take
-// events, which they return as text. The others leave them waiting.
+// A receiver on a simulated line, for examples. The methods with `read` in their names take the
+// events and return them as text. The others, apart from `hold`, leave them waiting.
 
 import serialring { Config, Delimiter, Message, Receiver }
 import ../hardware { Nanos }
@@ -9,6 +9,7 @@ import ./timings { second, usual }
 pub const pauses = Config { timing: usual, rescue_size: 0, rescue_margin: 0 }
 pub const newline = Delimiter { byte: '\n', starts_between_messages: true }
 pub const lines = Config { ..pauses, delimiter: newline }
+pub const joining = Config { ..pauses, delimiter: Delimiter { byte: '\n' } }
 
 // The text of a report that has just one reason.
 pub const possible_lap = "a lap may have been missed"
@@ -67,6 +68,16 @@ pub fn Rig.receive(edit self, bytes: [u8], polls: Bool = true) {
 pub fn Rig.receive_messages(edit self, messages: [Str]) {
   for message in messages { @uart.send(message) }
   while not @uart.is_finished() { @step(polls: true) }
+}
+
+// Takes the next message, which the caller has to confirm.
+pub fn Rig.hold(edit self) -> Message {
+  event = @receiver.next() else panic("there's no event")
+  match take event {
+    :message(message) => message
+    :merged(messages) => messages
+    :lost(_) => panic("there's a loss")
+  }
 }
 
 pub fn Rig.read_events(edit self) -> List<Text> {
