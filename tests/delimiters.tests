@@ -1,10 +1,10 @@
-// Messages that end at a delimiter: first examples, and then a comparison with a plain model.
+// Messages that end at a delimiter: first examples, and then a comparison with model.tests.
 
-import random
-import serialring { Config, Delimiter, Loss }
+import serialring { Config, Delimiter }
 import ../hardware { Nanos, Timing, byte_time }
 import ../simulator { Simulator }
 import ./limits { least_margin, least_queue }
+import ./model { compare_with_model }
 import ./rig { Rig, joined_late, joining, lines, overrun, possible_lap, queue_full }
 import ./timings { second, usual }
 
@@ -243,121 +243,6 @@ test "once a delimiter has been found, the message after it outlives it" {
   expect read_in_one_poll(edit rig, "abcdefghijklmn\n") == ["abcdefghijklmn"]
 }
 
-// What a program should be told if it's never interrupted, and reads every event at once.
-type Model {
-  ring_size: Size,
-  max_messages: Size,
-  is_new: Bool,
-  arriving: List<u8>?,
-
-  // Whether the message that's arriving was cut by a discard.
-  is_cut: Bool = false,
-
-  // Whether anything but delimiters has arrived that no event or discard has stood for.
-  has_input: Bool = false,
-}
-
-fn Model.poll(edit self, arrived: [u8]) -> List<Text> {
-  new_bytes = arrived.last_items(arrived.size % @ring_size)
-  var events = List<Text>(), loss = Loss {}, waiting = 0
-  if arrived.size >= @ring_size {
-    loss.possible_lap = true
-    @is_new = false
-  } else if @arriving is some(message) and message.size + arrived.size >= @ring_size {
-    loss.overrun = true
-  }
-
-  if loss != Loss {} {
-    @arriving = none
-    @is_cut = false
-  }
-
-  for byte in new_bytes {
-    if byte != '\n' {
-      if edit @arriving is some(message) { message.push(byte) }
-      if @arriving is none and @is_new { loss.joined_late = true }
-    } else if replace(edit @arriving, some(List<u8>())) is some(message) and message.size > 0 {
-      if waiting == @max_messages {
-        loss.queue_full = true
-      } else {
-        if loss != Loss {} { events.push("{replace(edit loss, Loss {})}") }
-        events.push(message.utf8_lossy())
-        waiting += 1
-      }
-    }
-
-    @is_new = false
-    if byte == '\n' { @is_cut = false } else { @has_input = true }
-  }
-
-  if loss != Loss {} { events.push("{loss}") }
-  if not events.is_empty() { @has_input = @arriving is some(message) and message.size > 0 }
-  events
-}
-
-// One report stands for all that a poll would have given, and for any other byte but a delimiter.
-fn Model.discard(edit self, arrived: [u8], between_messages: Bool) -> List<Text> {
-  had_input = @has_input or arrived.any(byte => byte != '\n')
-  events = @poll(arrived)
-  if between_messages {
-    @arriving = List<u8>()
-    @is_cut = false
-    @is_new = false
-  } else if @arriving is some(message) and message.size > 0 {
-    @arriving = none
-    @is_cut = true
-  }
-
-  @has_input = false
-  if not had_input and events.is_empty() { return [] }
-  reasons = [possible_lap, overrun, queue_full, joined_late].filter(
-    reason => events.any(event => event.contains(reason))
-  )
-  [(reasons + ["the input was discarded"]).join(", and ")]
-}
-
 test "every poll gives just the events that the model does" (seed: Int) {
   compare_with_model(seed, discards: false)
-}
-
-test "every discard gives just the events that the model does" (seed: Int) {
-  compare_with_model(seed, discards: true)
-}
-
-test "so does every discard with the promise, whether or not it's true" (seed: Int) {
-  compare_with_model(seed, discards: true, promises: true)
-}
-
-fn compare_with_model(seed: Int, discards: Bool, promises: Bool = false) {
-  var rng = random.new(seed)
-  starts_between_messages = each(true, false)
-  ring_size = 2 + rng.below(16)
-  max_messages = 1 + rng.below(4)
-  delimiter = Delimiter { byte: '\n', starts_between_messages }
-  var rig = Rig(Config { ..lines, max_messages, delimiter }, ring_size)
-  var model = Model { ring_size, max_messages, is_new: true, arriving: none }
-  if starts_between_messages { model.arriving = List<u8>() }
-
-  spacing = 2 + rng.below(ring_size)
-  stream = List<u8>.filled_by(300, _ => if rng.below(spacing) == 0 {
-    '\n'
-  } else {
-    '0' + u8(rng.below(10))
-  })
-
-  rig.uart.send(stream)
-  longest_wait = 1 + rng.below(3 * ring_size)
-  while rig.uart.bytes_received < stream.size {
-    arrived = stream[rig.uart.bytes_received..].first_items(rng.below(longest_wait + 1))
-    rig.wait_for_bytes(arrived.size, polls: false)
-    if discards and rng.below(3) == 0 {
-      between_messages = promises and rng.below(2) == 0
-      rig.receiver.discard(edit rig.uart, between_messages)
-      expect rig.read_events() == model.discard(arrived, between_messages)
-    } else {
-      expect rig.poll_and_read() == model.poll(arrived)
-    }
-
-    expect rig.receiver.is_synchronized() == (model.arriving is not none or model.is_cut)
-  }
 }

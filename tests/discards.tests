@@ -1,9 +1,11 @@
-// Discarding the input, with a delimiter and without.
+// Discarding the input, with a delimiter and without: first examples, and then a comparison with
+// the model of discards in model.tests.
 
 import serialring { Config, Delimiter }
 import sim
 import tasks
 import ../hardware { Nanos, Timing }
+import ./model { compare_with_model }
 import ./rig {
   Rig, discarded, joined_late, joining, lines, overrun, pauses, possible_lap, queue_full, report_of,
 }
@@ -302,4 +304,12 @@ test "a false promise gives a tail if there's a delimiter, and otherwise changes
   }
 
   expect rig.read_for(50_000) == expected
+}
+
+test "every discard gives just the events that the model does" (seed: Int) {
+  compare_with_model(seed, discards: true)
+}
+
+test "so does every discard with the promise, whether or not it's true" (seed: Int) {
+  compare_with_model(seed, discards: true, promises: true)
 }
