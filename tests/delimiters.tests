@@ -3,7 +3,7 @@
 import serialring { Config, Delimiter }
 import ../hardware { Nanos, Timing, byte_time }
 import ../simulator { Simulator }
-import ./limits { least_margin, least_queue }
+import ./limits { Pace, least_margin, least_queue }
 import ./model { compare_with_model }
 import ./rig { Rig, joined_late, joining, lines, overrun, possible_lap, queue_full }
 import ./timings { second, usual }
@@ -169,11 +169,12 @@ test "300 lines with no pause all come, on a timer or at every notice" {
 }
 
 const sensor = Timing { ..usual, byte_time: 85_103, pause_time: 200_000, message_gap: 200_000 }
+const instant_sleeper = Pace { sleeps: true, wait: 0 }
 const readings = List<Text>.filled_by(1000, number => "T={number.zero_pad(5)}")
 
 test "with the least queue that README.md allows, a sleeper gets all of a slow sender's lines" {
   (ring_size, slowdown, asked_for) = each((1024, 100_000, 65), (4096, 1703, 257))
-  max_messages = least_queue(ring_size, sensor, lag: 0, shortest: 7)
+  max_messages = least_queue(sensor, instant_sleeper, ring_size, shortest: 7, slowdown: slowdown)
   expect max_messages == asked_for
   var rig = Rig(Config { ..lines, timing: sensor, max_messages }, ring_size)
   rig.uart.send(readings.join("\n") + "\n", slowdown: slowdown)
@@ -181,7 +182,7 @@ test "with the least queue that README.md allows, a sleeper gets all of a slow s
 }
 
 test "with the least margin that README.md allows, it can read them all later" {
-  rescue_margin = least_margin(1024, sensor, lag: 0, sleeps: true)
+  rescue_margin = least_margin(sensor, instant_sleeper, 1024)
   config = Config { ..lines, timing: sensor, max_messages: 1000, rescue_size: 7000, rescue_margin }
   var rig = Rig(config, 1024)
   rig.uart.send(readings.join("\n") + "\n", slowdown: each(0, 100_000))

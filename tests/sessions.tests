@@ -5,7 +5,7 @@ import random
 import serialring { Config, Delimiter, Loss, Message, Receiver }
 import ../hardware { Nanos, Timing }
 import ../simulator { Simulator }
-import ./limits { least_margin, least_queue }
+import ./limits { Pace, with_least_gap }
 import ./probe { Probe }
 
 type Session {
@@ -419,7 +419,7 @@ fn Session.be_absent(edit self, absence: Absence) {
 test "a lap is reported in its place, wherever the program spent the time" (seed: Int) {
   var rng = random.new(seed)
   absence = each(Absence.all)
-  timing = with_gap_for(random_timing(edit rng), 5)
+  timing = with_least_gap(random_timing(edit rng), Pace { sleeps: false, wait: 5 })
   ring_size = accepted_ring(8 + rng.below(24), timing)
   config = Config { timing, rescue_size: sometimes(edit rng, 30), rescue_margin: ring_size / 2 }
   var session = Session(rng, ring_size, config)
@@ -444,18 +444,12 @@ test "a lap is reported in its place, wherever the program spent the time" (seed
   expect session.outcomes.has(:possible_lap) and session.expected == 4
 }
 
-// Makes the gap only just long enough for a program that takes `lateness` to see a notice.
-fn with_gap_for(timing: Timing, lateness: Int) -> Timing {
-  needed = timing.pause_time + timing.notice_delay + lateness + 2 * timing.clock_tick
-  Timing { ..timing, message_gap: needed + 1 }
-}
-
 test "a program that polls in time gets every message, however late it reads" (seed: Int) {
   var rng = random.new(seed)
   interval = 5 + rng.below(100)
   margin = interval / 10 + 1
   longest = 5 + rng.below(20)
-  timing = with_gap_for(random_timing(edit rng), interval)
+  timing = with_least_gap(random_timing(edit rng), Pace { sleeps: false, wait: interval })
   reads_promptly = each(true, false)
   rescue_size = if reads_promptly { 0 } else { 250 }
   config = Config { timing, max_messages: 250, rescue_size, rescue_margin: margin }
@@ -487,7 +481,8 @@ test "a program that sleeps between notices is safe, and misses nothing if it's 
   var rng = random.new(seed)
   is_prompt = each(true, false)
   response_time = rng.below(if is_prompt { 60 } else { 400 })
-  timing = Timing { ..with_gap_for(random_timing(edit rng), min(response_time, 60)), response_time }
+  prompt = Pace { sleeps: true, wait: min(response_time, 60) }
+  timing = Timing { ..with_least_gap(random_timing(edit rng), prompt), response_time }
   var config = Config { timing, rescue_size: 0, rescue_margin: 0 }
   if response_time > 60 {
     expect config.check(64) fails :response_too_slow
@@ -519,12 +514,12 @@ fn short_or_long(edit rng: random.Rng) -> Int {
 test "any settings that are accepted work for a program that's quick enough" (seed: Int) {
   var rng = random.new(seed)
   sleeps = each(true, false)
-  var timing = with_gap_for(coarse_timing(edit rng), 5)
+  var timing = with_least_gap(coarse_timing(edit rng), Pace { sleeps, wait: 5 })
   if sleeps { timing.response_time = 0 }
   ring_size = accepted_ring(2 + sometimes(edit rng, 10), timing)
   var session = Session(rng, ring_size, Config { timing, rescue_size: 0, rescue_margin: 0 })
   session.settle()
-  session.send_many(ring_size - 1)
+  session.send_many(limits.longest_message(ring_size))
   while not session.probe.uart.is_finished() {
     if sleeps { _ = session.probe.uart.wait_for_notice(100_000) }
     session.wait(if sleeps { 0 } else { 5 })
@@ -558,9 +553,6 @@ test "any gap that's accepted works for a sleeper that keeps its response time" 
   session.respond_within(response_time)
   expect session.expected == session.sent.size and session.outcomes.keys() == [:intact]
 }
-
-// How quick a program is, in README.md's terms.
-data Pace { sleeps: Bool, reads_late: Bool, wait: Int, work: Int }
 
 fn random_pace(edit rng: random.Rng, sleeps: Bool, reads_late: Bool) -> Pace {
   wait = 5 + short_or_long(edit rng)
@@ -599,23 +591,22 @@ fn Session.expect_only_stale_missing(self) {
 fn session_at_the_limits(seed: Int, sleeps: Bool, reads_late: Bool, discards: Bool = false) {
   var rng = random.new(seed)
   pace = random_pace(edit rng, sleeps, reads_late)
-  Pace { wait, work, .. } = pace
-  var timing = with_gap_for(coarse_timing(edit rng), wait + work)
-  if sleeps { timing.response_time = wait }
-  lag = wait + work + 2 * timing.clock_tick
-  lap_limit = if sleeps { 2 * (lag + timing.notice_delay) } else { lag }
-  ring_size = accepted_ring(lap_limit / timing.byte_time + 2 + sometimes(edit rng, 20), timing)
+  var timing = with_least_gap(coarse_timing(edit rng), pace)
+  if sleeps { timing.response_time = pace.wait }
+  spare = sometimes(edit rng, 20)
+  ring_size = max(limits.least_ring(timing, pace) + spare, limits.smallest_ring(timing))
   var config = Config { timing, max_messages: 1, rescue_size: 0, rescue_margin: 0 }
   if reads_late {
-    rescue_margin = least_margin(ring_size, timing, lag, sleeps)
+    rescue_margin = limits.least_margin(timing, pace, ring_size)
     config = Config { timing, max_messages: 250, rescue_size: 250, rescue_margin }
   }
 
   var session = Session(rng, ring_size, config)
   while not session.receiver.is_synchronized() { session.take_turn(pace) }
-  expect sleeps or session.probe.uart.time <= timing.pause_time + timing.notice_delay + lag
+  expect sleeps or session.probe.uart.time <= limits.silence_to_synchronize(timing, pace)
 
-  session.send_many(ring_size - 1 - sometimes(edit session.rng, ring_size - 2))
+  longest = limits.longest_message(ring_size)
+  session.send_many(longest - sometimes(edit session.rng, longest - 1))
   if discards { session.polls_per_discard = 2 << session.rng.below(6) }
   while not session.probe.uart.is_finished() {
     session.take_turn(pace)
@@ -642,28 +633,15 @@ fn Session.at_delimited_limits(
   longest: Size,
   shortest: Size,
 ) -> Session {
-  Pace { sleeps, reads_late, wait, work } = pace
   timing = coarse_timing(edit rng)
-  lag = wait + work + 2 * timing.clock_tick
   slowdown = sometimes(edit rng, timing.pause_time - timing.byte_time - 1)
-  least_ring = if sleeps {
-    2 * (longest + (lag + timing.notice_delay) / timing.byte_time + 1)
-  } else {
-    longest + 2 + lag / timing.byte_time + 1
-  }
-
-  ring_size = accepted_ring(least_ring, timing)
-  queue_size = if sleeps {
-    least_queue(ring_size, timing, lag, shortest)
-  } else {
-    lag / ((shortest + 1) * (timing.byte_time + slowdown)) + 1
-  }
-
-  rescue_margin = least_margin(ring_size, timing, lag, sleeps)
+  ring_size = max(limits.least_delimited_ring(timing, pace, longest), limits.smallest_ring(timing))
+  queue_size = limits.least_queue(timing, pace, ring_size, shortest, slowdown)
+  rescue_margin = limits.least_margin(timing, pace, ring_size)
   config = Config {
     timing,
-    max_messages: if reads_late { 250 } else { queue_size },
-    rescue_size: if reads_late { 250 } else { 0 },
+    max_messages: if pace.reads_late { 250 } else { queue_size },
+    rescue_size: if pace.reads_late { 250 } else { 0 },
     rescue_margin,
     delimiter: Delimiter { byte: 0, starts_between_messages: true },
   }
@@ -740,8 +718,8 @@ test "at the limits, a discard with a true promise costs no reply, whatever was 
 // A sleeper whose receiver is made late, on a busy line whose notices nobody has collected.
 fn sleeper_on_busy_line(seed: Int) -> (Session, Pace) {
   var rng = random.new(seed)
-  pace = Pace { sleeps: true, reads_late: false, wait: 5 + rng.below(20), work: 0 }
-  timing = Timing { ..with_gap_for(random_timing(edit rng), pace.wait), response_time: pace.wait }
+  pace = Pace { sleeps: true, wait: 5 + rng.below(20) }
+  timing = Timing { ..with_least_gap(random_timing(edit rng), pace), response_time: pace.wait }
   config = Config { timing, rescue_size: 0, rescue_margin: 0 }
   var session = Session(rng, 32, config)
   for _ in 0..3 { session.send(1 + session.rng.below(8)) }
