@@ -1,8 +1,8 @@
 // Stands between the receiver and the simulator, and notes each lap that really passes from one
 // read of the position to the next, however the time in between was spent.
 
-import ../hardware { Instant, Notices, Uart }
-import ../simulator { Simulator }
+import ../../hardware { Instant, Notices, Uart }
+import ../../simulator { Simulator }
 
 // `start` is the number of the lap's first byte.
 pub data Lap { start: Size, is_reported: Bool = false }
