@@ -2,52 +2,30 @@
 // judge knows nothing of how the receiver works.
 
 import random
-import serialring { Config, Delimiter, Loss, Message, Receiver }
+import serialring { Config, Delimiter, Message, Receiver }
 import ../hardware { Nanos, Timing }
 import ./limits { Pace, with_least_gap }
 import ./sessions/draws { accepted_ring, coarse_timing, random_timing, short_or_long, sometimes }
+import ./sessions/judge { Judge, Outcome }
 import ./sessions/link { Link }
 
 type Session {
   link: Link,
   receiver: Receiver,
-
-  // The messages before this one have been delivered or reported lost.
-  expected: Size = 0,
-  is_after_loss: Bool = false,
-  is_loss_due: Bool = false,
-  outcomes: Set<Outcome> = Set(),
+  judge: Judge,
 
   // One poll in this many is a discard instead.
   polls_per_discard: Size? = none,
 
   // Whether the next poll is a discard that promises that the line is between messages.
   is_promising: Bool = false,
-
-  // How many messages had begun when the last discard was called, and when it returned.
-  stale: Size = 0,
-  maybe_stale: Size = 0,
-  is_discard_due: Bool = false,
-
-  // Whether a message has gone missing that no discard accounts for.
-  has_missed_fresh: Bool = false,
 }
-
-type Outcome =
-  | intact
-  | merged
-  | overwritten
-  | possible_lap
-  | overrun
-  | queue_full
-  | joined_late
-  | discarded
 
 // If the line is busy already, the receiver isn't owed the messages that have begun.
 fn Session.new(take link: Link, config: Config) -> Session {
   receiver = Receiver(edit link.probe, config)
-  is_after_loss = link.bytes_received() > 0
-  Session { link, receiver, is_after_loss }
+  judge = Judge { is_after_loss: link.bytes_received() > 0 }
+  Session { link, receiver, judge }
 }
 
 fn Session.poll(edit self) { @receiver.poll(edit @link.probe) }
@@ -57,18 +35,17 @@ fn Session.poll_or_discard(edit self) {
   is_discarding = @polls_per_discard is some(polls) and @link.rng.below(polls) == 0
   if not is_discarding and not between_messages { return @poll() }
 
-  @stale = @link.count_begun()
+  stale = @link.count_begun()
   @receiver.discard(edit @link.probe, between_messages)
   expect @receiver.is_synchronized() or not between_messages
-  @maybe_stale = @link.count_begun()
-  if @stale > @expected and not @is_after_loss { @is_discard_due = true }
+  @judge.note_discard(stale, maybe_stale: @link.count_begun())
 }
 
 // Gives the receiver time to see that the line is silent.
 fn Session.settle(edit self) {
   @poll()
-  for _ in 0
-      ..@link.timing.pause_time + @link.timing.notice_delay + 2 * @link.timing.clock_tick by 5 {
+  Timing { pause_time, notice_delay, clock_tick, .. } = @link.timing
+  for _ in 0..pause_time + notice_delay + 2 * clock_tick by 5 {
     @link.wait(5)
     @poll()
   }
@@ -77,36 +54,21 @@ fn Session.settle(edit self) {
 // Handles one event, and returns false if there was none.
 fn Session.handle_event(edit self, time_per_byte: Int = 0) -> Bool {
   event = @receiver.next() else {
-    expect @link.probe.laps.all(lap => lap.is_reported) and not @is_loss_due and not @is_discard_due
+    @judge.expect_nothing_due(@link)
     return false
   }
 
   match take event {
     :message(message) => @read_and_judge(message, :intact, time_per_byte)
     :merged(message) => @read_and_judge(message, :merged, time_per_byte)
-    :lost(loss) => @note_loss(loss)
+    :lost(loss) => @judge.note_loss(loss, @link)
   }
 
   true
 }
 
-fn Session.note_loss(edit self, loss: Loss) {
-  @is_after_loss = true
-  @is_loss_due = false
-  expect loss.discarded or not @is_discard_due
-  @is_discard_due = false
-  if loss.discarded { @outcomes.add(:discarded) }
-  if loss.overrun { @outcomes.add(:overrun) }
-  if loss.queue_full { @outcomes.add(:queue_full) }
-  if loss.joined_late { @outcomes.add(:joined_late) }
-  if loss.possible_lap {
-    @outcomes.add(:possible_lap)
-    for edit lap in @link.probe.laps { lap.is_reported = true }
-  }
-}
-
 fn Session.read_and_judge(edit self, take message: Message, kind: Outcome, time_per_byte: Int) {
-  expect not @is_loss_due and not @is_discard_due
+  @judge.note_offer()
   var seen = List<u8>()
   size = @receiver.view(@link.probe, message).size()
   for index in 0..size {
@@ -119,41 +81,15 @@ fn Session.read_and_judge(edit self, take message: Message, kind: Outcome, time_
   }
 
   match @receiver.confirm(edit @link.probe, message) {
-    :intact => @judge(seen, kind)
-    :overwritten => {
-      @outcomes.add(:overwritten)
-      @is_loss_due = true
-    }
+    :intact => @judge.note_intact(seen, kind, @link)
+    :overwritten => @judge.note_overwritten()
   }
-}
-
-fn Session.judge(edit self, seen: [u8], kind: Outcome) {
-  first =
-    @link.sent.find_where(sent => sent.first() == seen.first()) else panic("began mid-message")
-  last = @link.sent.find_where(sent => sent.last() == seen.last()) else panic("ended mid-message")
-  expect seen == @link.sent[first..last + 1].flat_map(sent => sent)
-  expect first == last or kind == :merged
-  expect first == @expected or (first > @expected and @is_after_loss)
-  expect first >= @stale
-  if first > max(@expected, @maybe_stale) { @has_missed_fresh = true }
-  @expected = last + 1
-  @is_after_loss = false
-  @outcomes.add(kind)
-  @judge_laps(@link.ends[last])
-}
-
-// A message that ends just before byte `end` has been delivered. The laps before it must have been
-// reported, and no report so far counts for those after it.
-fn Session.judge_laps(edit self, end: Int) {
-  expect @link.probe.laps.all(lap => lap.start >= end or lap.is_reported)
-  @link.probe.laps.retain(lap => lap.start >= end)
-  for edit lap in @link.probe.laps { lap.is_reported = false }
 }
 
 fn Session.finish(edit self) {
   @settle()
   while @handle_event() {}
-  expect @expected == @link.sent.size or @is_after_loss
+  @judge.expect_all_accounted_for(@link)
 }
 
 // The same line, as it's described by a program that's wrong about its pauses.
@@ -202,7 +138,7 @@ fn careless_session(seed: Int, has_delimiter: Bool, discards: Bool = false) -> S
   }
 
   session.finish()
-  session.outcomes
+  session.judge.outcomes
 }
 
 test "however late the program is, nothing is wrong or silently missing" (seed: Int) {
@@ -323,7 +259,7 @@ test "a lap is reported in its place, wherever the program spent the time" (seed
   }
 
   session.finish()
-  expect session.outcomes.has(:possible_lap) and session.expected == 4
+  expect session.judge.outcomes.has(:possible_lap) and session.judge.expected == 4
 }
 
 test "a program that polls in time gets every message, however late it reads" (seed: Int) {
@@ -345,7 +281,7 @@ test "a program that polls in time gets every message, however late it reads" (s
   }
 
   session.finish()
-  expect session.outcomes.keys() == [:intact]
+  expect session.judge.has_seen_only_intact()
 }
 
 // Polls and reads after every notice, until there are no more.
@@ -376,7 +312,7 @@ test "a program that sleeps between notices is safe, and misses nothing if it's 
   session.link.send_many(1 + session.link.rng.below(63))
   session.respond_within(response_time)
   session.finish()
-  expect not is_prompt or session.outcomes.keys() == [:intact]
+  expect not is_prompt or session.judge.has_seen_only_intact()
 }
 
 test "any settings that are accepted work for a program that's quick enough" (seed: Int) {
@@ -397,7 +333,7 @@ test "any settings that are accepted work for a program that's quick enough" (se
   }
 
   session.finish()
-  expect session.outcomes.keys() == [:intact]
+  expect session.judge.has_seen_only_intact()
 }
 
 // The same timing, with the shortest gap that a receiver accepts.
@@ -420,7 +356,7 @@ test "any gap that's accepted works for a sleeper that keeps its response time" 
   session.settle()
   session.link.send_many(1 + session.link.rng.below(63))
   session.respond_within(response_time)
-  expect session.expected == session.link.sent.size and session.outcomes.keys() == [:intact]
+  expect session.judge.expected == session.link.sent.size and session.judge.has_seen_only_intact()
 }
 
 fn random_pace(edit rng: random.Rng, sleeps: Bool, reads_late: Bool) -> Pace {
@@ -452,8 +388,8 @@ fn Session.take_turn(edit self, pace: Pace) {
 }
 
 fn Session.expect_only_stale_missing(self) {
-  expect not @has_missed_fresh and max(@expected, @maybe_stale) == @link.sent.size
-  expect @outcomes.all(outcome => outcome is :intact | :discarded) and @receiver.is_synchronized()
+  @judge.expect_only_stale_missing(@link)
+  expect @receiver.is_synchronized()
 }
 
 // Each setting is the least that README.md allows, except that the ring may have bytes to spare.
@@ -484,7 +420,7 @@ fn session_at_the_limits(seed: Int, sleeps: Bool, reads_late: Bool, discards: Bo
 
   session.finish()
   if discards { return session.expect_only_stale_missing() }
-  expect session.outcomes.keys() == [:intact]
+  expect session.judge.has_seen_only_intact()
 }
 
 test "a program at the limits in README.md gets every message and no report" (seed: Int) {
@@ -541,7 +477,7 @@ fn delimited_session_at_the_limits(
   if discards { session.polls_per_discard = 2 << session.link.rng.below(6) }
   session.take_remaining_turns(pace)
   if discards { return session.expect_only_stale_missing() }
-  expect session.expected == session.link.sent.size and session.outcomes.keys() == [:intact]
+  expect session.judge.expected == session.link.sent.size and session.judge.has_seen_only_intact()
 }
 
 test "a program at the limits for a delimiter gets every message and no report" (seed: Int) {
@@ -569,7 +505,7 @@ test "at the limits, a discard with a true promise costs no reply, whatever was 
       while session.link.is_busy() { session.take_turn(pace) }
     } else {
       session.take_remaining_turns(pace)
-      expect session.expected == reply + 1
+      expect session.judge.expected == reply + 1
     }
 
     // Even a sleeper doesn't wait for a notice before it makes a request.
@@ -638,6 +574,7 @@ test "a prompt sleeper that has lost its place finds it within one message" (see
 
     while not session.link.is_finished() { session.take_turn(pace) }
     session.take_turn(pace)
-    expect session.expected == session.link.sent.size and not session.outcomes.has(:merged)
+    expect session.judge.expected == session.link.sent.size
+      and not session.judge.outcomes.has(:merged)
   }
 }

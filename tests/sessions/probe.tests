@@ -4,10 +4,8 @@
 import ../../hardware { Instant, Notices, Uart }
 import ../../simulator { Simulator }
 
-// `start` is the number of the lap's first byte.
-pub data Lap { start: Size, is_reported: Bool = false }
-
-pub data Probe { uart: Simulator, counted: Size? = none, laps: List<Lap> = [] }
+// `laps` has the number of each lap's first byte, in order.
+pub data Probe { uart: Simulator, counted: Size? = none, laps: List<Size> = [] }
 
 pub Probe is Uart {
   fn ring(self) -> [u8] { @uart.ring() }
@@ -16,7 +14,7 @@ pub Probe is Uart {
 
   fn position(edit self) -> Size {
     if @counted is some(start) and @uart.bytes_received - start >= @uart.ring().size {
-      @laps.push(Lap { start })
+      @laps.push(start)
     }
 
     @counted = @uart.bytes_received
