@@ -2,95 +2,16 @@
 // judge knows nothing of how the receiver works.
 
 import random
-import serialring { Config, Delimiter, Message, Receiver }
+import serialring { Config, Delimiter }
 import ../hardware { Nanos, Timing }
 import ./limits { Pace, with_least_gap }
 import ./sessions/draws { accepted_ring, coarse_timing, random_timing, short_or_long, sometimes }
-import ./sessions/judge { Judge, Outcome }
+import ./sessions/judge { Outcome }
 import ./sessions/link { Link }
-
-type Session {
-  link: Link,
-  receiver: Receiver,
-  judge: Judge,
-
-  // One poll in this many is a discard instead.
-  polls_per_discard: Size? = none,
-
-  // Whether the next poll is a discard that promises that the line is between messages.
-  is_promising: Bool = false,
+import ./sessions/polling {
+  act, random_action, random_pace, respond_within, take_remaining_turns, take_turn,
 }
-
-// If the line is busy already, the receiver isn't owed the messages that have begun.
-fn Session.new(take link: Link, config: Config) -> Session {
-  receiver = Receiver(edit link.probe, config)
-  judge = Judge { is_after_loss: link.bytes_received() > 0 }
-  Session { link, receiver, judge }
-}
-
-fn Session.poll(edit self) { @receiver.poll(edit @link.probe) }
-
-fn Session.poll_or_discard(edit self) {
-  between_messages = replace(edit @is_promising, false)
-  is_discarding = @polls_per_discard is some(polls) and @link.rng.below(polls) == 0
-  if not is_discarding and not between_messages { return @poll() }
-
-  stale = @link.count_begun()
-  @receiver.discard(edit @link.probe, between_messages)
-  expect @receiver.is_synchronized() or not between_messages
-  @judge.note_discard(stale, maybe_stale: @link.count_begun())
-}
-
-// Gives the receiver time to see that the line is silent.
-fn Session.settle(edit self) {
-  @poll()
-  Timing { pause_time, notice_delay, clock_tick, .. } = @link.timing
-  for _ in 0..pause_time + notice_delay + 2 * clock_tick by 5 {
-    @link.wait(5)
-    @poll()
-  }
-}
-
-// Handles one event, and returns false if there was none.
-fn Session.handle_event(edit self, time_per_byte: Int = 0) -> Bool {
-  event = @receiver.next() else {
-    @judge.expect_nothing_due(@link)
-    return false
-  }
-
-  match take event {
-    :message(message) => @read_and_judge(message, :intact, time_per_byte)
-    :merged(message) => @read_and_judge(message, :merged, time_per_byte)
-    :lost(loss) => @judge.note_loss(loss, @link)
-  }
-
-  true
-}
-
-fn Session.read_and_judge(edit self, take message: Message, kind: Outcome, time_per_byte: Int) {
-  @judge.note_offer()
-  var seen = List<u8>()
-  size = @receiver.view(@link.probe, message).size()
-  for index in 0..size {
-    if time_per_byte > 0 {
-      if @link.rng.below(4) == 0 { @poll() }
-      @link.wait(@link.rng.below(time_per_byte))
-    }
-
-    seen.push(@receiver.view(@link.probe, message).at(index))
-  }
-
-  match @receiver.confirm(edit @link.probe, message) {
-    :intact => @judge.note_intact(seen, kind, @link)
-    :overwritten => @judge.note_overwritten()
-  }
-}
-
-fn Session.finish(edit self) {
-  @settle()
-  while @handle_event() {}
-  @judge.expect_all_accounted_for(@link)
-}
+import ./sessions/session { Session }
 
 // The same line, as it's described by a program that's wrong about its pauses.
 fn with_wrong_pauses(timing: Timing, edit rng: random.Rng) -> Timing {
@@ -127,13 +48,13 @@ fn careless_session(seed: Int, has_delimiter: Bool, discards: Bool = false) -> S
   if link.rng.below(2) == 0 { link.add_stalls(2 * longest_wait) }
 
   var session = Session(link, config)
-  if discards { session.polls_per_discard = 2 << session.link.rng.below(7) }
+  action = random_action(edit session.link.rng, discards, doublings: 7)
 
   while not session.link.is_finished() {
     session.link.wait(
       session.link.rng.below(if session.link.rng.below(50) == 0 { 600 } else { longest_wait })
     )
-    session.poll_or_discard()
+    act(edit session, action)
     if session.link.rng.below(polls_per_read) == 0 { _ = session.handle_event(time_per_byte) }
   }
 
@@ -171,18 +92,17 @@ test "however late the program is, a true promise makes nothing wrong or silentl
   longest = 1 + rng.below(ring_size + 2)
   longest_wait = 5 << rng.below(8)
   var session = Session(Link(rng, ring_size, timing), config)
-  session.polls_per_discard = 2 << session.link.rng.below(7)
+  action = random_action(edit session.link.rng, discards: true, doublings: 7)
   if session.link.rng.below(2) == 0 { session.link.add_stalls(2 * longest_wait) }
   while session.link.can_send(2 * longest) {
     _ = session.link.send_reply(longest)
     while session.link.is_busy() {
       session.link.wait(session.link.rng.below(longest_wait))
-      if session.link.rng.below(2) == 0 { session.poll_or_discard() }
+      if session.link.rng.below(2) == 0 { act(edit session, action) }
       if session.link.rng.below(2) == 0 { _ = session.handle_event(time_per_byte: 20) }
     }
 
-    session.is_promising = true
-    session.poll_or_discard()
+    session.discard(between_messages: true)
   }
 
   session.finish()
@@ -221,15 +141,15 @@ test "careless sessions with a delimiter reach every other outcome" {
 type Absence = one_wait | short_waits | stalled_read
 
 // Keeps the program away for long enough that a busy line is sure to go a lap.
-fn Session.be_absent(edit self, absence: Absence) {
-  steps = @link.probe.ring().size + @link.rng.below(3)
+fn be_absent(edit session: Session, absence: Absence) {
+  steps = session.link.probe.ring().size + session.link.rng.below(3)
   match absence {
-    :one_wait => @link.wait(steps * @link.timing.byte_time)
-    :short_waits => for _ in 0..steps { @link.wait(@link.timing.byte_time) }
+    :one_wait => session.link.wait(steps * session.link.timing.byte_time)
+    :short_waits => for _ in 0..steps { session.link.wait(session.link.timing.byte_time) }
     :stalled_read => {
       // This may be any read of the next poll, or of a rescue or a confirm that follows it.
-      @link.probe.uart.stall_reads(List.filled(@link.rng.below(12), Nanos(0)))
-      @link.probe.uart.stall_reads([steps * @link.timing.byte_time])
+      session.link.probe.uart.stall_reads(List.filled(session.link.rng.below(12), Nanos(0)))
+      session.link.probe.uart.stall_reads([steps * session.link.timing.byte_time])
     }
   }
 }
@@ -251,7 +171,7 @@ test "a lap is reported in its place, wherever the program spent the time" (seed
     session.poll()
   }
 
-  session.be_absent(absence)
+  be_absent(edit session, absence)
   while not session.link.is_finished() {
     session.poll()
     _ = session.handle_event()
@@ -284,15 +204,6 @@ test "a program that polls in time gets every message, however late it reads" (s
   expect session.judge.has_seen_only_intact()
 }
 
-// Polls and reads after every notice, until there are no more.
-fn Session.respond_within(edit self, time: Nanos) {
-  while @link.wait_for_notice() {
-    @link.wait(time - sometimes(edit @link.rng, time))
-    @poll()
-    while @handle_event() {}
-  }
-}
-
 test "a program that sleeps between notices is safe, and misses nothing if it's prompt" (
   seed: Int,
 ) {
@@ -310,7 +221,7 @@ test "a program that sleeps between notices is safe, and misses nothing if it's 
   var session = Session(Link(rng, 64, timing), config)
   session.settle()
   session.link.send_many(1 + session.link.rng.below(63))
-  session.respond_within(response_time)
+  respond_within(edit session, response_time)
   session.finish()
   expect not is_prompt or session.judge.has_seen_only_intact()
 }
@@ -355,41 +266,8 @@ test "any gap that's accepted works for a sleeper that keeps its response time" 
   var session = Session(Link(rng, 256, timing), Config { timing, rescue_size: 0, rescue_margin: 0 })
   session.settle()
   session.link.send_many(1 + session.link.rng.below(63))
-  session.respond_within(response_time)
+  respond_within(edit session, response_time)
   expect session.judge.expected == session.link.sent.size and session.judge.has_seen_only_intact()
-}
-
-fn random_pace(edit rng: random.Rng, sleeps: Bool, reads_late: Bool) -> Pace {
-  wait = 5 + short_or_long(edit rng)
-
-  // A sleeper's notice may have to wait for the end of one turn and the start of the next.
-  work = sometimes(edit rng, if sleeps { wait / 2 } else { wait })
-  Pace { sleeps, reads_late, wait, work }
-}
-
-// Waits, polls and reads, as slowly as the pace allows or less so.
-fn Session.take_turn(edit self, pace: Pace) {
-  // The work is spread over the poll's four reads of the hardware, and the reading of its events.
-  var delays: [Nanos; 5] = [0; 5]
-  share = sometimes(edit @link.rng, pace.work)
-  for time in [share, pace.work - share] { delays[@link.rng.below(5)] += time }
-
-  longest_wait = pace.wait - (if pace.sleeps { delays[0] } else { pace.work })
-  is_notice_waiting = pace.sleeps and @link.has_notice()
-  if not is_notice_waiting {
-    if pace.sleeps and @receiver.is_synchronized() { _ = @link.wait_for_notice() }
-    @link.wait(longest_wait - sometimes(edit @link.rng, longest_wait))
-  }
-
-  @link.probe.uart.stall_reads(delays[..4])
-  @poll_or_discard()
-  @link.wait(delays[4])
-  while (not pace.reads_late or @link.rng.below(32) == 0) and @handle_event() {}
-}
-
-fn Session.expect_only_stale_missing(self) {
-  @judge.expect_only_stale_missing(@link)
-  expect @receiver.is_synchronized()
 }
 
 // Each setting is the least that README.md allows, except that the ring may have bytes to spare.
@@ -407,14 +285,14 @@ fn session_at_the_limits(seed: Int, sleeps: Bool, reads_late: Bool, discards: Bo
   }
 
   var session = Session(Link(rng, ring_size, timing), config)
-  while not session.receiver.is_synchronized() { session.take_turn(pace) }
+  while not session.receiver.is_synchronized() { take_turn(edit session, pace) }
   expect sleeps or session.link.probe.uart.time <= limits.silence_to_synchronize(timing, pace)
 
   longest = limits.longest_message(ring_size)
   session.link.send_many(longest - sometimes(edit session.link.rng, longest - 1))
-  if discards { session.polls_per_discard = 2 << session.link.rng.below(6) }
+  action = random_action(edit session.link.rng, discards, doublings: 6)
   while not session.link.is_finished() {
-    session.take_turn(pace)
+    take_turn(edit session, pace, action)
     expect session.receiver.is_synchronized()
   }
 
@@ -432,7 +310,7 @@ test "a sleeper loses nothing in a rare session where a message ends during a re
 }
 
 // The ring, the queue and the margin are the least that README.md allows.
-fn Session.at_delimited_limits(
+fn new_delimited_session(
   take rng: random.Rng,
   pace: Pace,
   longest: Size,
@@ -454,14 +332,6 @@ fn Session.at_delimited_limits(
   Session(Link(rng, ring_size, timing, slowdown), config)
 }
 
-fn Session.take_remaining_turns(edit self, pace: Pace) {
-  while not @link.is_finished() { @take_turn(pace) }
-
-  // A sleeper only polls again if there's a notice to wake it.
-  if not pace.sleeps or @link.has_notice() { @take_turn(pace) }
-  while @handle_event() {}
-}
-
 fn delimited_session_at_the_limits(
   seed: Int,
   sleeps: Bool,
@@ -472,10 +342,10 @@ fn delimited_session_at_the_limits(
   pace = random_pace(edit rng, sleeps, reads_late)
   longest = 1 + rng.below(30)
   shortest = 1 + sometimes(edit rng, longest - 1)
-  var session = Session.at_delimited_limits(rng, pace, longest, shortest)
+  var session = new_delimited_session(rng, pace, longest, shortest)
   session.link.send_many_delimited(longest, shortest)
-  if discards { session.polls_per_discard = 2 << session.link.rng.below(6) }
-  session.take_remaining_turns(pace)
+  action = random_action(edit session.link.rng, discards, doublings: 6)
+  take_remaining_turns(edit session, pace, action)
   if discards { return session.expect_only_stale_missing() }
   expect session.judge.expected == session.link.sent.size and session.judge.has_seen_only_intact()
 }
@@ -496,22 +366,25 @@ test "at the limits, a discard with a true promise costs no reply, whatever was 
   var rng = random.new(seed)
   pace = random_pace(edit rng, each(true, false), each(true, false))
   longest = 1 + rng.below(30)
-  var session = Session.at_delimited_limits(rng, pace, longest, shortest: 1)
+  var session = new_delimited_session(rng, pace, longest, shortest: 1)
   while session.link.can_send(2 * longest) {
     reply = session.link.send_reply(longest)
 
     // Sometimes it gives up on a reply, whose notices may then come after the discard.
     if session.link.rng.below(3) == 0 {
-      while session.link.is_busy() { session.take_turn(pace) }
+      while session.link.is_busy() { take_turn(edit session, pace) }
     } else {
-      session.take_remaining_turns(pace)
+      take_remaining_turns(edit session, pace)
       expect session.judge.expected == reply + 1
     }
 
     // Even a sleeper doesn't wait for a notice before it makes a request.
-    session.is_promising = true
     has_notice = session.link.has_notice()
-    session.take_turn(Pace { ..pace, sleeps: pace.sleeps and has_notice })
+    take_turn(
+      edit session,
+      Pace { ..pace, sleeps: pace.sleeps and has_notice },
+      :discard_with_promise,
+    )
   }
 
   session.finish()
@@ -532,31 +405,34 @@ fn sleeper_on_busy_line(seed: Int) -> (Session, Pace) {
 
 // Stays away until the message that's arriving has been overrun, with or without a whole lap. Does
 // nothing if too little is left to arrive.
-fn Session.oversleep(edit self) {
+fn oversleep(edit session: Session) {
   var start = 0
-  for message in @link.sent {
-    if start + message.size > @link.bytes_received() { break }
+  for message in session.link.sent {
+    if start + message.size > session.link.bytes_received() { break }
     start += message.size
   }
 
-  overrun_at = start + @link.probe.ring().size
-  if overrun_at > @link.sent.sum(message => message.size) { return }
-  while @link.bytes_received() < overrun_at { @link.wait(@link.timing.byte_time) }
-  @link.wait(sometimes(edit @link.rng, 300))
+  overrun_at = start + session.link.probe.ring().size
+  if overrun_at > session.link.sent.sum(message => message.size) { return }
+  while session.link.bytes_received() < overrun_at {
+    session.link.wait(session.link.timing.byte_time)
+  }
+
+  session.link.wait(sometimes(edit session.link.rng, 300))
 }
 
 test "a sleeper that has lost its place finds a real boundary, however late it is" (seed: Int) {
   var (session, pace) = sleeper_on_busy_line(seed)
   session.link.send_many(1 + session.link.rng.below(40))
   discards = each(false, true)
-  if discards { session.polls_per_discard = 2 << session.link.rng.below(3) }
+  action = random_action(edit session.link.rng, discards, doublings: 3)
   while not session.link.is_finished() {
-    if session.link.rng.below(8) == 0 { session.oversleep() }
+    if session.link.rng.below(8) == 0 { oversleep(edit session) }
     if not session.receiver.is_synchronized() {
       session.link.wait(short_or_long(edit session.link.rng))
     }
 
-    session.take_turn(pace)
+    take_turn(edit session, pace, action)
   }
 
   session.finish()
@@ -572,8 +448,8 @@ test "a prompt sleeper that has lost its place finds it within one message" (see
       session.link.send_at_full_speed(1 + session.link.rng.below(8))
     }
 
-    while not session.link.is_finished() { session.take_turn(pace) }
-    session.take_turn(pace)
+    while not session.link.is_finished() { take_turn(edit session, pace) }
+    take_turn(edit session, pace)
     expect session.judge.expected == session.link.sent.size
       and not session.judge.outcomes.has(:merged)
   }
