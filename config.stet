@@ -66,13 +66,15 @@ pub fn Config.check(self, ring_size: Size) fails ConfigError {
   if @timing.time_for(ring_size) <= 2 * blind_time { fail :lap_too_short }
 
   // A pause notice only marks a boundary if it's sure to be collected before the next message.
-  if @delimiter is none and @timing.response_time is some(response_time) {
+  if not @has_delimiter() and @timing.response_time is some(response_time) {
     if response_time + 2 * @timing.clock_tick >= @timing.quiet_time() { fail :response_too_slow }
   }
 }
 
+internal fn Config.has_delimiter(self) -> Bool { @delimiter is not none }
+
 internal fn Config.relies_on_response_time(self) -> Bool {
-  @delimiter is none and @timing.response_time is not none
+  not @has_delimiter() and @timing.response_time is not none
 }
 
 // All that the proofs assume of the settings, given how things stand as the receiver is made.

@@ -82,7 +82,7 @@ pub unique type Receiver {
   claim if @config.relies_on_response_time() and @is_synchronized() {
     not @backlog.is_overrun(@padded_start)
   }
-  claim if @config.delimiter is none and @phase is :receiving(start) | :discarding(start) {
+  claim if not @has_delimiter() and @phase is :receiving(start) | :discarding(start) {
     start == @padded_start
   }
   // Nothing gets in front of a message once it has been lent.
@@ -116,7 +116,7 @@ pub fn Receiver.new(edit uart: any Uart, config: Config) -> Receiver fails Confi
   spec truth = uart.truth()
 
   // This starts the induction that `observe` continues.
-  proof if config.is_true_to(truth) and config.delimiter is none {
+  proof if config.is_true_to(truth) and not config.has_delimiter() {
     framing_laws.start(truth.line, look_at(first, truth))
   }
 
@@ -315,7 +315,7 @@ pub fn Receiver.discard(edit self, edit uart: any Uart, between_messages: Bool =
 
   @catch_up(edit uart)
   @discard_examined()
-  if between_messages and @config.delimiter is not none { @start_as_promised() }
+  if between_messages and @config.has_delimiter() { @start_as_promised() }
 }
 
 fn Receiver.discard_examined(edit self) {
@@ -323,7 +323,7 @@ fn Receiver.discard_examined(edit self) {
   claim @backlog.laps == old @backlog.laps
   claim if (old self).is_sound() { @is_sound() }
 
-  end = if @config.delimiter is none { @backlog.written } else { @searched }
+  end = if @config.has_delimiter() { @searched } else { @backlog.written }
   if @has_skipped { @backlog.add_loss(Loss { discarded: true }) }
   @has_skipped = false
 
@@ -334,16 +334,19 @@ fn Receiver.discard_examined(edit self) {
   }
 
   // After a pause that couldn't be placed, there's no telling whether a message is still arriving.
-  if @phase is :discarding(_) and @framer.contents == :one_or_more { @phase = :skipping }
+  has_unplaced_pause = not @config.has_delimiter() and @framer.contents == :one_or_more
+  if @phase is :discarding(_) and has_unplaced_pause { @phase = :skipping }
 
   @backlog.discard()
   @discarded_to = proof_only(end)
 }
 
 fn Receiver.start_as_promised(edit self) {
-  proved require @config.delimiter is not none
+  proved require @has_delimiter()
   claim if (old self).is_sound() and @truth.line.is_boundary(@count_at(@searched)) { @is_sound() }
 
+  // If it's still receiving, the discard cut no message, so it already starts at `searched`. Its
+  // padded_start has to stay, or the delimiters since the last message would count as missing.
   if @phase is :receiving(_) { return }
   @phase = :receiving(@searched)
   @padded_start = proof_only(@searched)
@@ -441,11 +444,13 @@ fn Receiver.observe(edit self, sample: Sample, truth: ProofOnly<Truth>) {
   @count_bytes(advance)
 
   // A program usually loses its place by being late, so its promise isn't used to find it again.
+  // There's no need to ask relies_on_response_time, since the framer only runs without a delimiter,
+  // and checks for itself that there's a response_time.
   trusts_response = @is_synchronized()
-  boundary = if @config.delimiter is none {
-    @framer.step(@latest, sample, advance, @config.timing, trusts_response)
-  } else {
+  boundary = if @config.has_delimiter() {
     none
+  } else {
+    @framer.step(@latest, sample, advance, @config.timing, trusts_response)
   }
 
   @latest = sample
@@ -482,7 +487,7 @@ fn Receiver.count_bytes(edit self, advance: Advance) {
 fn Receiver.note_skipped(edit self, new_bytes: Size) {
   require new_bytes < @ring_size
 
-  if @config.delimiter is none {
+  if not @config.has_delimiter() {
     if new_bytes > 0 { @skip_input() }
 
     // The discard's report covers a cut message. But if it's overrun, the program may have broken

@@ -66,7 +66,7 @@ fn Receiver.search_stretch(edit self, edit uart: any Uart, delimiter: u8) {
 fn Receiver.may_have_reached(self, edit uart: any Uart, number: ByteNumber) -> Bool {
   spec was = (old uart).truth()
 
-  proved require @config.delimiter is not none, not @backlog.is_overrun(number)
+  proved require @has_delimiter(), not @backlog.is_overrun(number)
   claim uart.truth().follows_wait(was)
   claim if @is_in_step(was) and uart.truth().is_known {
     result or was.arrived < @truth.counted + @backlog.headroom(number)
@@ -84,7 +84,7 @@ fn Receiver.may_have_reached(self, edit uart: any Uart, number: ByteNumber) -> B
 fn Receiver.pass_stretch(edit self, start: ByteNumber, stretch: Stretch) {
   spec is_honest = (old self).is_sound() and (old self).is_true_stretch(start, stretch)
 
-  proved require @config.delimiter is not none, start + stretch.size <= @backlog.written
+  proved require @has_delimiter(), start + stretch.size <= @backlog.written
   proved require @searched == start or @phase == :skipping
 
   // No byte is searched twice.

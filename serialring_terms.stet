@@ -40,7 +40,7 @@ internal spec fn Receiver.has_accounted_up_to(self, start: Int) -> Bool {
 
 // How far the receiver has looked for boundaries, in the backlog's numbers.
 spec fn Receiver.examined(self) -> ByteNumber {
-  if @config.delimiter is none { @backlog.written } else { @searched }
+  if @has_delimiter() { @searched } else { @backlog.written }
 }
 
 // Where the message that's arriving began, in the backlog's numbers and then in the line's. If that
@@ -55,6 +55,7 @@ internal spec fn Receiver.is_receiving_from(self, start: Int) -> Bool {
   @phase is :receiving(_) and @arriving_from() == start
 }
 
+// The code asks Config.has_delimiter. Claims have their own word, so one slip can't change both.
 internal spec fn Receiver.has_delimiter(self) -> Bool { @config.delimiter is not none }
 
 // All the bytes before this one have been discarded, if they hadn't been delivered.
@@ -123,7 +124,7 @@ spec fn Receiver.has_only_looked_since(self, before: Receiver) -> Bool {
 
 // The search is where it was, unless a loss has moved it on.
 spec fn Receiver.keeps_search_of(self, before: Receiver) -> Bool {
-  if @config.delimiter is not none {
+  if @has_delimiter() {
     @searched == before.searched or (@searched > before.searched and @phase == :skipping)
   }
 }
@@ -150,7 +151,7 @@ spec fn Receiver.has_true_clues(self) -> Bool {
   @truth.counted > 0
     and @latest.position == @truth.counted % @ring_size
     and shows(@truth.line, look_at(@latest, @truth))
-    and if @config.delimiter is none {
+    and if not @has_delimiter() {
       bears_out(@truth.line, @framer, look_at(@latest, @truth), @last_boundary)
     }
 }
@@ -170,7 +171,7 @@ spec fn Receiver.has_true_phase(self) -> Bool {
     @truth.line.is_boundary(@count_at(start))
       and @truth.line.is_blank(@count_at(@padded_start), @count_at(start))
       and @is_counted_exactly(start)
-      and if @config.delimiter is none {
+      and if not @has_delimiter() {
         @count_at(start) == @last_boundary
       } else {
         @truth.line.has_no_delimiter(@count_at(start), @count_at(@searched))

@@ -73,7 +73,7 @@ proof fn observing_is_sound(
   require after.latest.is_true_to(before.truth, after.truth)
   require before.latest.started <= after.latest.started
   require advance == advance_between(before.latest, after.latest, before.ring_size, timing)
-  require if before.config.delimiter is none {
+  require if not before.has_delimiter() {
     (after.framer, found)
       == stepped(before.framer, before.latest, after.latest, advance, timing, trusts_response)
   } else {
@@ -86,7 +86,7 @@ proof fn observing_is_sound(
   claim advance.may_have_lapped or after.truth.laps == before.truth.laps
 
   lap_laws.advance_is_true(before.latest, before.truth, after.latest, after.truth)
-  if before.config.delimiter is none {
+  if not before.has_delimiter() {
     framing_laws.step(
       before.framer,
       before.truth.line,

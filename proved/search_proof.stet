@@ -52,7 +52,7 @@ proof fn new_bytes_took_time(receiver: Receiver, truth: Truth, count: Int) {
 // Whatever the hardware had reached during the search has since been skipped.
 proof fn rest_of_stretch_is_true(before: Receiver, was: Truth, after: Receiver, stretch: Stretch) {
   require before.is_in_step(was), after.is_sound(), after.extends(before)
-  require before.config.delimiter is not none
+  require before.has_delimiter()
   require before.saw_truly(was, stretch), before.searched + stretch.size <= before.backlog.written
   require before.searched <= after.searched
   require was.arrived < after.truth.counted + after.backlog.headroom(after.searched)
@@ -96,7 +96,7 @@ spec fn Receiver.has_passed(self, before: Receiver, end: ByteNumber) -> Bool {
 proof fn passing_is_sound(before: Receiver, after: Receiver, end: ByteNumber) {
   spec line = before.truth.line
 
-  require before.is_sound(), before.config.delimiter is not none
+  require before.is_sound(), before.has_delimiter()
   require before.searched <= end <= after.searched, after.has_passed(before, end)
   require line.has_no_delimiter(before.count_at(before.searched), before.count_at(end))
   require line.has_only_delimiters(before.count_at(end), before.count_at(after.searched))
