@@ -470,48 +470,58 @@ fn Receiver.count_bytes(edit self, advance: Advance) {
   require advance.bytes < @ring_size
 
   if advance.may_have_lapped {
-    @backlog.add_possible_lap()
-    @phase = :skipping
-    @searched = @backlog.written
+    @lose_place_to_lap()
+  } else if @oldest_needed() is some(oldest) and advance.bytes >= @backlog.headroom(oldest) {
+    @lose_place_to_overrun(advance.bytes)
   }
 
-  if @phase is :receiving(start) and advance.bytes >= @backlog.headroom(start) {
-    @skip_to_boundary(Loss { overrun: true })
+  // With a delimiter, it takes the search to tell which of the bytes belong to messages.
+  if @phase is not :receiving(_) and not @config.has_delimiter() and advance.bytes > 0 {
+    @note_skipped_bytes()
   }
 
-  if @phase is not :receiving(_) { @note_skipped(advance.bytes) }
   @backlog.advance(advance.bytes)
 }
 
-// Notes what some new bytes cost a receiver that's skipping them, before they're counted.
-fn Receiver.note_skipped(edit self, new_bytes: Size) {
+// The oldest byte whose overrun would cost the receiver its place, in a message or in the search.
+fn Receiver.oldest_needed(self) -> ByteNumber? {
+  if @phase is :receiving(start) { return start }
+  if @config.has_delimiter() { return @searched }
+
+  // Nobody wants a cut message's bytes. But if it's overrun, the program may have broken its
+  // response_time, so the next boundary has to be found without that.
+  if @phase is :discarding(start) and @config.relies_on_response_time() { return start }
+  none
+}
+
+fn Receiver.lose_place_to_lap(edit self) {
+  @backlog.add_possible_lap()
+  @phase = :skipping
+  @searched = @backlog.written
+}
+
+// This comes before the new bytes are counted.
+fn Receiver.lose_place_to_overrun(edit self, new_bytes: Size) {
   require new_bytes < @ring_size
 
-  if not @config.has_delimiter() {
-    if new_bytes > 0 { @skip_input() }
+  // The discard's report covers a cut message, but bytes that weren't searched may hold others.
+  is_covered = @phase is :discarding(_) and not @config.has_delimiter()
+  if not is_covered { @backlog.add_loss(Loss { overrun: true }) }
+  @phase = :skipping
 
-    // The discard's report covers a cut message. But if it's overrun, the program may have broken
-    // its response_time, so the next boundary has to be found without that.
-    is_overrun = @phase is :discarding(start) and new_bytes >= @backlog.headroom(start)
-    if is_overrun and @config.relies_on_response_time() { @phase = :skipping }
-  } else if new_bytes >= @backlog.headroom(@searched) {
-    // The search goes on from the oldest byte that's left.
-    @skip_to_boundary(Loss { overrun: true })
-    @searched += new_bytes - @backlog.headroom(@searched) + 1
+  // The search goes on from the oldest byte that's left.
+  if @config.has_delimiter() {
+    @searched = max(@searched, @backlog.written + new_bytes - @ring_size + 1)
   }
 }
 
-// Notes that a byte other than a delimiter is being skipped.
-fn Receiver.skip_input(edit self) {
-  if @phase == :joining { @skip_to_boundary(Loss { joined_late: true }) }
+// Notes that bytes other than delimiters have come while the receiver is skipping them.
+fn Receiver.note_skipped_bytes(edit self) {
   @has_skipped = true
-}
-
-fn Receiver.skip_to_boundary(edit self, loss: Loss) {
-  proved require loss != Loss {}
-
-  @backlog.add_loss(loss)
-  @phase = :skipping
+  if @phase == :joining {
+    @backlog.add_loss(Loss { joined_late: true })
+    @phase = :skipping
+  }
 }
 
 // Any bytes from `end` to `next_start` are delimiters.

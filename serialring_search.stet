@@ -95,7 +95,7 @@ fn Receiver.pass_stretch(edit self, start: ByteNumber, stretch: Stretch) {
   end = start + stretch.size
   if end <= @searched { return }
 
-  if @phase is not :receiving(_) and stretch.others > 0 { @skip_input() }
+  if @phase is not :receiving(_) and stretch.others > 0 { @note_skipped_bytes() }
   if stretch.others < stretch.size {
     @end_message(max(start + stretch.others, @searched), end, :one_message)
   } else {
