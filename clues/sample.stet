@@ -22,6 +22,20 @@ pub spec fn Sample.is_true_to(self, was: Truth, now: Truth) -> Bool {
     and now.notes_lap_since(was)
 }
 
+// These compare a sample with true times. Its clock is up to a tick behind, and read_sample adds a
+// tick to `finished`.
+pub spec fn Sample.is_read_from(self, start: Int, timing: Timing) -> Bool {
+  start - timing.clock_tick <= @started
+}
+
+pub spec fn Sample.is_read_by(self, end: Int, timing: Timing) -> Bool {
+  @finished <= end + timing.clock_tick
+}
+
+pub spec fn Sample.is_read_between(self, start: Int, end: Int, timing: Timing) -> Bool {
+  @is_read_from(start, timing) and @is_read_by(end, timing)
+}
+
 pub fn read_sample(edit uart: any Uart, ring_size: Size, timing: Timing) -> Sample {
   claim result.position < ring_size, result.started + timing.clock_tick <= result.finished
   claim if uart.truth().is_known {

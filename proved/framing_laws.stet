@@ -6,7 +6,6 @@ import ../clues/laps { Advance }
 import ../clues/sample { Sample }
 import ../config { Config }
 import ../hardware { Timing }
-import ./lap_laws { is_read_between }
 import ./line { Line, bytes_take_time }
 
 // The truth behind a sample: when its notices were collected, and which byte was the newest when
@@ -120,7 +119,7 @@ pub fn a_pause_notice_is_enough(
 ) -> Contents? {
   proved require config.delimiter is none, config.timing.response_time is not none
   proved require before.finished <= after.finished
-  proved require after.notices.pause, is_read_between(after, time, time, config.timing)
+  proved require after.notices.pause, after.is_read_between(time, time, config.timing)
   claim if succeeds { result is not none }
 
   config.check(ring_size)
