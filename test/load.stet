@@ -1,5 +1,8 @@
 // Times the receiver, and checks what it delivers, on long streams and large rings. The simulator
 // would take most of the time, so the hardware here writes a whole message at once.
+//
+// Like all of test/, this is a script, which only `stet test --scripts` runs. The ordinary tests
+// are in tests/, and beside their modules.
 
 import serialring { Config, Delimiter, Loss, Message, Receiver }
 import ../hardware { Instant, Notices, Timing, Uart }
@@ -48,109 +51,101 @@ fn BurstUart.pause(edit self) {
   @time += timing.pause_time
 }
 
-// The reader stays `lag` messages behind the line.
-data Load {
-  ring_size: Size,
-  message_size: Size,
-  messages: Size,
-  lag: Size = 0,
-  rescue_size: Size = 0,
+// `messages` counts all that are sent, including any that are discarded.
+data Load { ring_size: Size, message_size: Size, messages: Size, traffic: Traffic }
+
+type Traffic = paused(Paused) | delimited(Delimited) | discarded(Discarded)
+
+// Each message ends in a pause, and the reader stays `unread` messages behind the line.
+data Paused { unread: Size = 0, rescue_size: Size = 0 }
+
+// Each message is followed by `delimiters` zeros, and the reader keeps up.
+data Delimited { bytes_per_poll: Size, delimiters: Size = 1 }
+
+// Before each short reply, `stale` messages are discarded. A poll has seen the first half of them.
+data Discarded { stale: Size }
+
+fn Load.config(self) -> Config {
+  delimiter = Delimiter { byte: 0, starts_between_messages: true }
+  with_delimiter = Config { timing, rescue_size: 0, rescue_margin: 0, delimiter }
+  match @traffic {
+    :paused(Paused { unread, rescue_size }) => Config {
+      timing,
+      max_messages: unread + 1,
+      rescue_size,
+      rescue_margin: @message_size,
+    }
+    :delimited(Delimited { bytes_per_poll, delimiters }) => Config {
+      ..with_delimiter,
+      max_messages: bytes_per_poll / (@message_size + delimiters) + 1,
+    }
+    :discarded(Discarded { stale }) => Config { ..with_delimiter, max_messages: stale }
+  }
 }
 
 fn run(name: Str, load: Load) {
-  config = Config {
-    timing,
-    max_messages: load.lag + 1,
-    rescue_size: load.rescue_size,
-    rescue_margin: load.message_size,
-  }
-
   var uart = BurstUart { memory: List.filled(load.ring_size, u8(0)) }
-  var receiver = Receiver(edit uart, config)
+  var receiver = Receiver(edit uart, load.config())
+
+  // Without a delimiter, it takes a silence to find the first boundary.
   uart.time += timing.pause_time
   receiver.poll(edit uart)
 
   start = Clock.monotonic()
+  match load.traffic {
+    :paused(traffic) => play_paused(edit receiver, edit uart, load, traffic)
+    :delimited(traffic) => play_delimited(edit receiver, edit uart, load, traffic)
+    :discarded(traffic) => play_discarded(edit receiver, edit uart, load, traffic)
+  }
+
+  nanos = (Clock.monotonic() - start).micros() * 1000 / load.messages
+  Console.print("{name}: {nanos.with_commas()} ns a message")
+}
+
+fn play_paused(edit receiver: Receiver, edit uart: BurstUart, load: Load, traffic: Paused) {
   for number in 0..load.messages {
     uart.time += timing.message_gap
     uart.receive(load.message_size, u8.wrap(number))
     uart.pause()
     receiver.poll(edit uart)
-    if number < load.lag { continue }
+    if number < traffic.unread { continue }
 
-    check_next(edit receiver, edit uart, load.message_size, u8.wrap(number - load.lag))
-  }
-
-  print_speed(name, start, load.messages)
-}
-
-// Each message is followed by `delimiters` zeros, and the reader keeps up.
-data DelimitedLoad {
-  ring_size: Size,
-  message_size: Size,
-  messages: Size,
-  bytes_per_poll: Size,
-  delimiters: Size = 1,
-}
-
-fn filling_of(number: Int) -> u8 { u8(1 + number % 255) }
-
-// Receives the load's bytes from `start` to `end`.
-fn BurstUart.receive_part(edit self, load: DelimitedLoad, start: Int, end: Int) {
-  period = load.message_size + load.delimiters
-  var at = start
-  while at < end {
-    is_message = at % period < load.message_size
-    size = min((if is_message { load.message_size } else { period }) - at % period, end - at)
-    @receive(size, if is_message { filling_of(at / period) } else { 0 })
-    at += size
+    check_next(edit receiver, edit uart, load.message_size, u8.wrap(number - traffic.unread))
   }
 }
 
-fn run_delimited(name: Str, load: DelimitedLoad) {
-  config = Config {
-    timing,
-    max_messages: load.bytes_per_poll / (load.message_size + load.delimiters) + 1,
-    rescue_size: 0,
-    rescue_margin: 0,
-    delimiter: Delimiter { byte: 0, starts_between_messages: true },
-  }
-
-  var uart = BurstUart { memory: List.filled(load.ring_size, u8(0)) }
-  var receiver = Receiver(edit uart, config), arrived = 0
-
-  start = Clock.monotonic()
+fn play_delimited(edit receiver: Receiver, edit uart: BurstUart, load: Load, traffic: Delimited) {
+  period = load.message_size + traffic.delimiters
+  var arrived = 0
   for number in 0..load.messages {
-    while arrived <= number * (load.message_size + load.delimiters) + load.message_size {
-      uart.receive_part(load, arrived, arrived + load.bytes_per_poll)
-      arrived += load.bytes_per_poll
+    while arrived <= number * period + load.message_size {
+      uart.receive_part(load.message_size, period, arrived, arrived + traffic.bytes_per_poll)
+      arrived += traffic.bytes_per_poll
       receiver.poll(edit uart)
     }
 
     check_next(edit receiver, edit uart, load.message_size, filling_of(number))
   }
-
-  print_speed(name, start, load.messages)
 }
 
-// Before each reply, `stale` messages are discarded. A poll has seen the first half of them.
-fn run_discarding(name: Str, stale: Size, replies: Size) {
-  config = Config {
-    timing,
-    max_messages: stale,
-    rescue_size: 0,
-    rescue_margin: 0,
-    delimiter: Delimiter { byte: 0, starts_between_messages: true },
+fn filling_of(number: Int) -> u8 { u8(1 + number % 255) }
+
+// Receives the bytes from `start` to `end` of a stream that has a message in every `period` bytes.
+fn BurstUart.receive_part(edit self, message_size: Size, period: Size, start: Int, end: Int) {
+  var at = start
+  while at < end {
+    is_message = at % period < message_size
+    size = min((if is_message { message_size } else { period }) - at % period, end - at)
+    @receive(size, if is_message { filling_of(at / period) } else { 0 })
+    at += size
   }
+}
 
-  var uart = BurstUart { memory: List.filled(24 * stale + 256, u8(0)) }
-  var receiver = Receiver(edit uart, config)
-
-  start = Clock.monotonic()
-  for _ in 0..replies {
-    for number in 0..stale {
-      if number == stale / 2 { receiver.poll(edit uart) }
-      uart.receive(23, 'x')
+fn play_discarded(edit receiver: Receiver, edit uart: BurstUart, load: Load, traffic: Discarded) {
+  for _ in 0..load.messages / (traffic.stale + 1) {
+    for number in 0..traffic.stale {
+      if number == traffic.stale / 2 { receiver.poll(edit uart) }
+      uart.receive(load.message_size, 'x')
       uart.receive(1, 0)
     }
 
@@ -161,8 +156,6 @@ fn run_discarding(name: Str, stale: Size, replies: Size) {
     check_discarded(edit receiver)
     check_next(edit receiver, edit uart, 2, 'k')
   }
-
-  print_speed(name, start, replies * (stale + 1))
 }
 
 fn check_discarded(edit receiver: Receiver) {
@@ -180,11 +173,6 @@ fn check_next(edit receiver: Receiver, edit uart: BurstUart, size: Size, sent: u
   if receiver.confirm(edit uart, message) != :intact or not is_right { panic("a wrong message") }
 }
 
-fn print_speed(name: Str, start: MonotonicTime, messages: Size) {
-  nanos = (Clock.monotonic() - start).micros() * 1000 / messages
-  Console.print("{name}: {nanos.with_commas()} ns a message")
-}
-
 fn next_message(edit receiver: Receiver) -> Message {
   event = receiver.next() else panic("a missing message")
   match take event {
@@ -194,44 +182,57 @@ fn next_message(edit receiver: Receiver) -> Message {
   }
 }
 
-fn main() {
-  small = Load { ring_size: 256, message_size: 23, messages: 10_000_000 }
-  run("read promptly", small)
-  run("all rescued", Load { ..small, lag: 15, rescue_size: 160 })
-  run("500,000 waiting", Load { ..small, ring_size: 1 << 24, lag: 500_000 })
-  run("5 GB in 1 MB messages", Load { ring_size: 1 << 20, message_size: 1_000_000, messages: 5000 })
+// The ring has room for all the stale messages.
+fn discarding_load(stale: Size, replies: Size) -> Load {
+  Load {
+    ring_size: 24 * stale + 256,
+    message_size: 23,
+    messages: replies * (stale + 1),
+    traffic: :discarded(Discarded { stale }),
+  }
+}
 
-  lines = DelimitedLoad {
+// Keep these loads and their names, so that timings can be compared between commits.
+fn main() {
+  small = Load {
     ring_size: 256,
     message_size: 23,
     messages: 10_000_000,
-    bytes_per_poll: 24,
+    traffic: :paused(Paused {}),
   }
 
-  run_delimited("delimited", lines)
-  run_delimited("500,000 in a poll", DelimitedLoad {
-    ..lines,
-    ring_size: 1 << 24,
-    bytes_per_poll: 12_000_000,
+  roomy = Load { ..small, ring_size: 1 << 24 }
+  run("read promptly", small)
+  run("all rescued", Load { ..small, traffic: :paused(Paused { unread: 15, rescue_size: 160 }) })
+  run("500,000 waiting", Load { ..roomy, traffic: :paused(Paused { unread: 500_000 }) })
+  run("5 GB in 1 MB messages", Load {
+    ..small,
+    ring_size: 1 << 20,
+    message_size: 1_000_000,
+    messages: 5000,
   })
 
-  run_discarding("a discard before each reply", stale: 2, replies: 1_000_000)
-  run_discarding("500,000 in a discard", stale: 500_000, replies: 6)
+  run("delimited", Load { ..small, traffic: :delimited(Delimited { bytes_per_poll: 24 }) })
+  run("500,000 in a poll", Load {
+    ..roomy,
+    traffic: :delimited(Delimited { bytes_per_poll: 12_000_000 }),
+  })
 
-  // The first of these would take hours if each poll searched the whole of an unfinished message.
-  long = DelimitedLoad {
+  run("a discard before each reply", discarding_load(stale: 2, replies: 1_000_000))
+  run("500,000 in a discard", discarding_load(stale: 500_000, replies: 6))
+
+  // This would take hours if each poll searched the whole of an unfinished message.
+  run("16 MB with a poll for each byte", Load {
     ring_size: 1 << 24,
     message_size: (1 << 24) - 2,
     messages: 2,
-    bytes_per_poll: 1,
-  }
+    traffic: :delimited(Delimited { bytes_per_poll: 1 }),
+  })
 
-  run_delimited("16 MB with a poll for each byte", long)
-  run_delimited("1 MB of delimiters after each", DelimitedLoad {
-    ..long,
+  run("1 MB of delimiters after each", Load {
+    ring_size: 1 << 24,
     message_size: 1,
-    delimiters: 1_000_000,
     messages: 500,
-    bytes_per_poll: 300_000,
+    traffic: :delimited(Delimited { bytes_per_poll: 300_000, delimiters: 1_000_000 }),
   })
 }
