@@ -22,14 +22,16 @@ They all hold with a delimiter or without one.
 7. No byte that arrived before a discard is offered after it.
 
 ## Other rules
-- A lap that can't be ruled out is treated as real, and costs every message that's still in the ring.
+- A lap that can't be ruled out is treated as real, and costs every message that's still in the
+  ring.
 - One loss report covers everything up to the next message. It doesn't say how much is missing.
 - Only complete messages are rescued, oldest first. One that doesn't fit yet makes those behind it
   wait, and one that's larger than the whole rescue area is passed over.
 - When `max_messages` are waiting, a new message takes the place of an overwritten one. If there's
   none, the new one is lost.
 - A receiver that isn't synchronized, whether it's new or has lost its place, finds a boundary
-  without `response_time`. That can cost a prompt program that polls at every notice one more message.
+  without `response_time`. That can cost a prompt program that polls at every notice one more
+  message.
 - Bytes that may have been overwritten before the search for a delimiter was done with them are
   reported as an overrun, even if they were all delimiters. Delivery resumes after the first
   delimiter that survived.
